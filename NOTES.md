@@ -1,0 +1,21 @@
+# Notes
+
+## Open questions about the spec
+- **Does "popped exactly once" cover a consumer that crashes?** Here a completion counts as popped
+  when it leaves the ring for a consumer's connection. If that consumer dies before it reads the
+  reply, the completion is gone. Acknowledgments would save it, but only by popping it a second
+  time and out of order, which the spec forbids.
+- **Must the ring outlast the server?** The spec doesn't mention a disk, so the ring is in memory,
+  and what it holds is lost when the server stops.
+- **What happens when the ring is full?** The completion is refused at once and doesn't count as
+  submitted. The producer isn't blocked, and nothing is overwritten.
+
+## Rules that must always hold
+1. Every completion that was accepted is popped exactly once, unchanged, in the order of acceptance.
+2. A consumer never receives padding, or anything else that nobody submitted.
+3. No entry straddles the end of the ring. Padding fills the space up to the end first.
+4. Head and tail are multiples of 16 and inside the ring, and the bytes in use never exceed its size.
+5. A completion is refused as `full` only if there's no room for it, and then nothing changes.
+6. Consumers are served first come, first served, and none is left waiting while there's a
+   completion for it.
+7. A consumer that hangs up while it waits takes no completion with it.
