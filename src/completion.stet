@@ -1,0 +1,26 @@
+// The records that producers submit. The relay never looks inside one.
+
+pub const block_size = 16
+
+pub type Block = [u8; block_size]
+
+// A long completion's second block is its extra status.
+pub type Completion = short(Block) | long(Block, Block)
+
+// Returns none unless there are exactly 16 or 32 bytes.
+pub fn Completion.from_bytes(bytes: [u8]) -> Completion? {
+  if bytes.size == block_size { return :short(block_at(bytes, 0)) }
+  if bytes.size == 2 * block_size {
+    return :long(block_at(bytes, 0), block_at(bytes, block_size))
+  }
+
+  none
+}
+
+fn block_at(bytes: [u8], start: Size) -> Block {
+  require start + block_size <= bytes.size
+
+  var block: Block = [0; block_size]
+  for index in 0..block_size { block[index] = bytes[start + index] }
+  block
+}

@@ -1,0 +1,31 @@
+// Relays completion records from producers to consumers, through one fixed-size ring.
+import cli
+import net
+import tasks
+import server/listener
+import ./relay { Relay }
+import ./ring { Capacity }
+import ./talk
+
+data Options is cli.Cli {
+  listen: net.Address,             // where clients connect, as HOST:PORT
+  capacity: Capacity = 1_048_576,  // the ring's size in bytes
+}
+
+// The exit code is 2 for a bad option, and 1 for any other failure.
+fn main() {
+  options = cli.read<Options>("ring-relay")
+  with Relay = relay.new(options.capacity) { serve(options.listen) }
+}
+
+fn serve(address: net.Address) {
+  has_listened = listener.serve(
+    address.host,
+    address.port,
+    talk.options,
+    port => Console.line("listening on {address.line_with_port(port)}"),
+    connection => talk.handle_connection(edit connection),
+    talk.send_goodbye,
+  )
+  if not has_listened { tasks.quit(1) }
+}
