@@ -57,3 +57,48 @@ pub fn Ring.push(edit self, completion: Completion) -> Bool {
 
   true
 }
+
+pub fn Ring.is_empty(self) -> Bool { @used_slots == 0 }
+
+// Returns the completion that `pop` would, and leaves it in the ring.
+pub fn Ring.oldest(self) -> Completion? {
+  if @is_empty() { return none }
+
+  start = if @slots[@head_slot] is :padding { 0 } else { @head_slot }
+  match @slots[start] {
+    :short(block) => :short(block)
+    :long(block) => {
+      :extra_status(extra_status) = @slots[start + 1] else panic("a long entry has two slots")
+      :long(block, extra_status)
+    }
+    :free | :extra_status(_) | :padding => panic("the head is at the start of an entry")
+  }
+}
+
+// Removes the oldest completion, along with any padding in front of it.
+pub fn Ring.pop(edit self) -> Completion? {
+  completion = try @oldest()
+  freed_slots = match completion {
+    :short(_) => 1
+    :long(_, _) => if @slots[@head_slot] is :padding { 3 } else { 2 }
+  }
+
+  for distance in 0..freed_slots {
+    @slots[slot_after(@head_slot, distance, @slots.size)] = :free
+  }
+
+  @head_slot = slot_after(@head_slot, freed_slots, @slots.size)
+  @used_slots -= freed_slots
+  completion
+}
+
+// The offset in bytes of the first slot in use, or of the tail if the ring is empty.
+pub fn Ring.head(self) -> Size { @head_slot * block_size }
+
+// The offset in bytes just past the newest entry. At the end of the ring, it goes back to 0.
+pub fn Ring.tail(self) -> Size { @tail_slot() * block_size }
+
+// This counts padding too.
+pub fn Ring.used_bytes(self) -> Size { @used_slots * block_size }
+
+pub fn Ring.capacity(self) -> Size { @slots.size * block_size }
