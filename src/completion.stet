@@ -24,3 +24,10 @@ fn block_at(bytes: [u8], start: Size) -> Block {
   for index in 0..block_size { block[index] = bytes[start + index] }
   block
 }
+
+pub fn Completion.to_bytes(self) -> List<u8> {
+  match self {
+    :short(block) => copy block[..]
+    :long(block, extra_status) => concat([block[..], extra_status[..]])
+  }
+}

@@ -1,5 +1,5 @@
 // These tests run the real main on a simulated network and clock.
-import server/scenarios { wait, write_bytes }
+import server/scenarios { close, wait, write_bytes }
 
 // Starts the server with a ring of four slots, and runs `scenario` against it.
 fn with_server(scenario: fn()) {
@@ -20,6 +20,8 @@ fn long(id: Int) -> Text { id.hex(32) + (id + 0xe000).hex(32) }
 
 fn submit(record: Str) -> Text { send("producer", "submit {record}\n") }
 
+fn popped(record: Str) -> Text { "completion {record}\n" }
+
 test "producers share one ring, and are refused when it's full" with scenarios {
   with_server(() => {
     expect send("a", "submit {short(1)}\nsubmit {long(2)}\n") == "ok\nok\n"
@@ -33,6 +35,7 @@ test "a bad line closes the connection, and nothing after it is carried out" wit
   line = each(
     "",
     "push {short(1)}",
+    "pop 1",
     "submit",
     "submit {"0".repeat(30)}",
     "submit {"0".repeat(33)}",
@@ -56,5 +59,65 @@ test "a silent client is disconnected after a minute" with scenarios {
     expect submit(short(1)) == "ok\n"
     wait(61s)
     expect receive("producer") == "bye idle\n"
+  })
+}
+
+// ## Consumers
+
+test "completions come out unchanged and in order, across the end of the ring" with scenarios {
+  with_server(() => {
+    expect submit(short(1)) == "ok\n"
+    expect submit(long(2)) == "ok\n"
+    expect send("a", "pop\n") == popped(short(1))
+    expect send("b", "pop\n") == popped(long(2))
+
+    // The tail is now at the last slot, so this one goes after padding.
+    expect submit(long(3)) == "ok\n"
+    expect submit(short(4)) == "ok\n"
+    expect send("a", "pop\npop\npop\n") == popped(long(3)) + popped(short(4))
+  })
+}
+
+test "no record is mistaken for padding or a free slot" with scenarios {
+  record = each("00", "ff", "A5").repeat(each(16, 32))
+  with_server(() => {
+    expect send("a", "submit {record}\r\npop\r\n") == "ok\n" + popped(record.lower_ascii())
+  })
+}
+
+test "a consumer waits as long as it takes, and is served at once" with scenarios {
+  with_server(() => {
+    expect send("a", "pop\n") == ""
+    wait(2h)
+    expect write_bytes("producer", "submit {long(1)}\n", 10ms).bytes() == "ok\n"
+    expect write_bytes("a", "", 10ms).bytes() == popped(long(1))
+  })
+}
+
+test "consumers are served first come, first served" with scenarios {
+  with_server(() => {
+    expect send("a", "pop\npop\n") == ""  // Its second pop goes to the back of the line.
+    expect send("b", "pop\n") == ""
+    expect send("c", "pop\n") == ""
+
+    // The producer's own pop mustn't jump the line.
+    burst = [1, 2, 3].map(id => "submit {short(id)}\n").join("") + "pop\n"
+    expect simulate(only: [], () => send("producer", burst)) == "ok\nok\nok\n"
+    expect receive("a") == popped(short(1))
+    expect receive("b") == popped(short(2))
+    expect receive("c") == popped(short(3))
+  })
+}
+
+test "a consumer that hangs up while it waits takes nothing" with scenarios {
+  with_server(() => {
+    expect send("a", "pop\n") == ""
+    expect send("b", "pop\n") == ""
+    simulate(only: [], () => {
+      close("a")
+      expect submit(short(1)) == "ok\n"
+    })
+
+    expect receive("b") == popped(short(1))
   })
 }

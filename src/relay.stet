@@ -1,12 +1,41 @@
-// The state that all connections share. It's edited in place, since a draft would copy the ring.
+// The state that all connections share: the ring, and the consumers in line for it. It's edited in
+// place, since a draft would copy the ring.
+import server/waiters
 import ./completion { Completion }
 import ./ring { Capacity, Ring }
 
-pub shared port Relay = State { submit }
+// All consumers wait in one line, under this key.
+pub const consumer_key = "pop"
 
-pub type State { pub readonly ring: Ring }
+pub shared port Relay = State { submit, pop, answer_consumer }
+
+pub type State { pub readonly ring: Ring, consumers: waiters.Waiters = waiters.Waiters.new() }
 
 pub fn new(capacity: Capacity) -> State { State { ring: Ring.new(capacity) } }
 
 // Returns false if the ring has no room.
-pub fn State.submit(edit self, completion: Completion) -> Bool { @ring.push(completion) }
+pub fn State.submit(edit self, completion: Completion) -> Bool {
+  is_accepted = @ring.push(completion)
+  @wake_next_consumer()
+  is_accepted
+}
+
+// Only call this at a consumer's turn, or it jumps the line.
+pub fn State.pop(edit self) -> Completion? {
+  completion = @ring.pop()
+  @wake_next_consumer()
+  completion
+}
+
+pub fn State.answer_consumer(edit self, query: waiters.Query) -> waiters.Reply {
+  turns = @open_turns()
+  @consumers.answer(query, _ => turns)
+}
+
+fn State.wake_next_consumer(edit self) { @consumers.wake(consumer_key, @open_turns()) }
+
+// Consumers take their turns one at a time, however many completions there are. If several were
+// woken together, a later one could pop first and get the older completion.
+fn State.open_turns(self) -> Size {
+  if @ring.is_empty() { 0 } else { 1 }
+}

@@ -2,6 +2,8 @@
 import net
 import tasks
 import server/listener
+import server/waiters
+import ./completion { Completion }
 import ./protocol
 import ./relay { Relay }
 
@@ -21,10 +23,34 @@ pub fn handle_connection(edit connection: listener.Connection) {
     // A bad line closes the connection, since the client may be speaking some other protocol.
     request = protocol.parse_request(line) else return connection.send(bad_request)
     match request {
-      :submit(completion) =>
-        connection.send(if Relay.submit(completion) { "ok\n" } else { "full\n" })
+      :submit(completion) => submit(edit connection, completion)
+      :pop => pop(edit connection)
     }
   }
+}
+
+fn submit(edit connection: listener.Connection, completion: Completion) {
+  connection.send(if Relay.submit(completion) { "ok\n" } else { "full\n" })
+}
+
+// Waits in line for the next completion, and sends it.
+fn pop(edit connection: listener.Connection) {
+  connection.flush()
+  popped = waiters.wait_in_queue(
+    edit connection,
+    [relay.consumer_key],
+    forever,
+    waiters.WaitOptions {},
+    query => Relay.answer_consumer(query),
+    _ => Relay.pop(),
+  )
+
+  // With no timeout, only a shutdown ends the wait empty-handed.
+  completion = popped else fail listener.EndReason.draining
+  connection.send(protocol.completion_line(completion))
+
+  // This is now the only copy, so don't hold it back for the replies to later requests.
+  connection.flush()
 }
 
 // Tells the client why its connection is ending, if it can still be told.
