@@ -7,9 +7,19 @@ import ./ring { Capacity, Ring }
 // All consumers wait in one line, under this key.
 pub const consumer_key = "pop"
 
-pub shared port Relay = State { submit, pop, answer_consumer }
+pub shared port Relay = State { submit, pop, answer_consumer, status }
 
 pub type State { pub readonly ring: Ring, consumers: waiters.Waiters = waiters.Waiters.new() }
+
+// What an operator sees. The sizes and offsets are in bytes.
+pub data Status {
+  used: Size,
+  capacity: Size,
+  head: Size,
+  tail: Size,
+  waiting: Int,
+  oldest: Completion?,
+}
 
 pub fn new(capacity: Capacity) -> State { State { ring: Ring.new(capacity) } }
 
@@ -25,6 +35,17 @@ pub fn State.pop(edit self) -> Completion? {
   completion = @ring.pop()
   @wake_next_consumer()
   completion
+}
+
+pub fn State.status(self) -> Status {
+  Status {
+    used: @ring.used_bytes(),
+    capacity: @ring.capacity(),
+    head: @ring.head(),
+    tail: @ring.tail(),
+    waiting: @consumers.count(),
+    oldest: @ring.oldest(),
+  }
 }
 
 pub fn State.answer_consumer(edit self, query: waiters.Query) -> waiters.Reply {

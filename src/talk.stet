@@ -25,6 +25,7 @@ pub fn handle_connection(edit connection: listener.Connection) {
     match request {
       :submit(completion) => submit(edit connection, completion)
       :pop => pop(edit connection)
+      :status => connection.send(protocol.status_line(Relay.status()))
     }
   }
 }
