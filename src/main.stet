@@ -7,7 +7,7 @@ import ./relay { Relay }
 import ./ring { Capacity }
 import ./talk
 
-data Options is cli.Cli {
+pub data Options is cli.Cli {
   listen: net.Address,             // where clients connect, as HOST:PORT
   capacity: Capacity = 1_048_576,  // the ring's size in bytes
 }
@@ -18,7 +18,7 @@ fn main() {
   with Relay = relay.new(options.capacity) { serve(options.listen) }
 }
 
-fn serve(address: net.Address) {
+pub fn serve(address: net.Address) {
   has_listened = listener.serve(
     address.host,
     address.port,
