@@ -18,4 +18,4 @@
 5. A completion is refused as `full` only if there's no room for it, and then nothing changes.
 6. Consumers are served first come, first served, and none is left waiting while there's a
    completion for it.
-7. A consumer that hangs up while it waits takes no completion with it.
+7. A consumer whose hang-up has reached the server takes no more completions.

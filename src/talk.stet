@@ -14,6 +14,7 @@ pub const options: listener.Options = listener.Options {
 }
 
 const bad_request = "bye bad-request\n"
+const never_woken = tasks.Notify.new()
 
 pub fn handle_connection(edit connection: listener.Connection) {
   loop {
@@ -37,6 +38,11 @@ fn submit(edit connection: listener.Connection, completion: Completion) {
 // Waits in line for the next completion, and sends it.
 fn pop(edit connection: listener.Connection) {
   connection.flush()
+
+  // The line only notices a hang-up by a consumer that has to wait. Without this, the requests that
+  // a dead consumer left behind would take completions that nobody reads.
+  if has_hung_up(edit connection) { fail listener.EndReason.closed }
+
   popped = waiters.wait_in_queue(
     edit connection,
     [relay.consumer_key],
@@ -52,6 +58,10 @@ fn pop(edit connection: listener.Connection) {
 
   // This is now the only copy, so don't hold it back for the replies to later requests.
   connection.flush()
+}
+
+fn has_hung_up(edit connection: listener.Connection) -> Bool {
+  connection.wait_for(never_woken, 0s, () => false) is :peer_closed
 }
 
 // Tells the client why its connection is ending, if it can still be told.
