@@ -16,7 +16,11 @@ pub const options: listener.Options = listener.Options {
 const bad_request = "bye bad-request\n"
 const never_woken = tasks.Notify.new()
 
-pub fn handle_connection(edit connection: listener.Connection) {
+// A waiting consumer keeps its connection until a producer submits something. If consumers held
+// every connection, no producer could get in, and they'd wait forever.
+pub fn max_waiting_consumers() -> Int { options.effective_max_connections() * 3 / 4 }
+
+pub fn handle_connection(edit connection: listener.Connection, max_waiting: Int) {
   loop {
     connection.mark_idle()
     line = connection.read_line(protocol.max_line_size)
@@ -25,7 +29,7 @@ pub fn handle_connection(edit connection: listener.Connection) {
     request = protocol.parse_request(line) else return connection.send(bad_request)
     match request {
       :submit(completion) => submit(edit connection, completion)
-      :pop => pop(edit connection)
+      :pop => pop(edit connection, max_waiting)
       :status => connection.send(protocol.status_line(Relay.status()))
     }
   }
@@ -36,12 +40,13 @@ fn submit(edit connection: listener.Connection, completion: Completion) {
 }
 
 // Waits in line for the next completion, and sends it.
-fn pop(edit connection: listener.Connection) {
+fn pop(edit connection: listener.Connection, max_waiting: Int) {
   connection.flush()
 
   // The line only notices a hang-up by a consumer that has to wait. Without this, the requests that
   // a dead consumer left behind would take completions that nobody reads.
   if has_hung_up(edit connection) { fail listener.EndReason.closed }
+  if Relay.status().waiting >= max_waiting { fail listener.EndReason.full }
 
   popped = waiters.wait_in_queue(
     edit connection,

@@ -10,12 +10,17 @@ fn check(holds: Bool, what: Str) {
 }
 
 // Runs `work` against a new server, which then has to stop cleanly.
-fn with_server<E>(capacity: Int, work: fn(exec.Child) fails E) {
+fn with_server<E>(
+  capacity: Int,
+  limits: List<exec.ResourceLimit> = [],
+  work: fn(exec.Child) fails E,
+) {
   program = Env.get("PROGRAM") else panic("PROGRAM isn't set")
   arguments = ["--listen", "127.0.0.1:{server_port().number()}", "--capacity", "{capacity}"]
   :started(server) = exec.start(exec.any_program(program, arguments), exec.Start {
     output: :pipe,
     error: :inherit,
+    limits,
   }) else panic("the server didn't start")
 
   check(Exec.stream(server, :output)?.next() is not none, "the server starts")
@@ -69,6 +74,26 @@ fn dead_consumer_takes_nothing(server: exec.Child) {
   }
 }
 
+fn waiting_consumers_leave_room_for_a_producer() {
+  // Add consumers until one is turned away. Each one's status shows how many are ahead of it.
+  var consumers = List<Client>()
+  loop {
+    var consumer = Client()
+    if not consumer.ask("status\npop").contains(" waiting={consumers.size} ") { break }
+    consumers.push(consumer)
+  }
+
+  check(consumers.size > 100, "most connections can be used for waiting")
+  check(consumers[consumers.size - 1].receive() == "bye busy", "the last consumer is refused")
+
+  var producer = Client()
+  check(producer.ask("submit {record(1)}") == "ok", "a producer still gets in")
+  check(consumers[0].receive() == "completion {record(1)}", "the first consumer is served")
+}
+
 fn main() {
   with_server(64, server => dead_consumer_takes_nothing(server))
+
+  few_files = exec.ResourceLimit { resource: :files, soft: 256, hard: 256 }
+  with_server(64, limits: [few_files], _ => waiting_consumers_leave_room_for_a_producer())
 }
