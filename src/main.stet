@@ -29,4 +29,9 @@ pub fn serve(address: net.Address) {
     talk.send_goodbye,
   )
   if not has_listened { tasks.quit(1) }
+
+  used = Relay.status().used
+  if used > 0 {
+    Log.line("stopped with {used} bytes still in the ring, which are lost")
+  }
 }

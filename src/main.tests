@@ -1,5 +1,6 @@
 // These tests run the real main on a simulated network and clock.
-import server/scenarios { close, wait, write_bytes }
+import tasks
+import server/scenarios { checkpoint, close, send_sigterm, start, wait, write_bytes }
 
 // Starts the server with a ring of four slots, and runs `scenario` against it.
 fn with_server(scenario: fn()) {
@@ -150,5 +151,42 @@ test "a consumer counts as waiting until it's served or hangs up" with scenarios
     close("c")
     wait(1ms)
     expect status().contains(" waiting=1 ")
+  })
+}
+
+// ## Starting and stopping
+
+test "a shutdown says goodbye to waiting and idle clients" with scenarios {
+  with_server(() => {
+    expect send("a", "pop\n") == ""
+    expect status().contains(" waiting=1 ")
+    since = checkpoint()
+    send_sigterm()
+    expect since.exit_codes() == [0]
+    expect receive("a") == "bye stopping\n"
+    expect receive("operator") == "bye stopping\n"
+  })
+}
+
+test "a shutdown accepts nothing more, and logs what's lost" with scenarios {
+  with_server(() => {
+    expect send("a", "submit {short(1)}\nsubmit ") == "ok\n"
+    since = checkpoint()
+    (_, reply) = tasks.all(send_sigterm, () => {
+      wait(100ms)
+      send("a", "{short(2)}\n")
+    })
+
+    expect reply == "bye stopping\n"
+    expect since.was_logged("stopped with 16 bytes still in the ring")
+  })
+}
+
+test "a capacity that's out of range or misaligned is a bad option" with scenarios {
+  flags = ["--listen", "127.0.0.1:8090", "--capacity", each("0", "32", "50", "1073741840")]
+  scenarios.run(main, autostart: false, settings: flags, () => {
+    since = checkpoint()
+    start([])
+    expect since.exit_codes() == [2]
   })
 }

@@ -36,6 +36,9 @@ pub fn handle_connection(edit connection: listener.Connection, max_waiting: Int)
 }
 
 fn submit(edit connection: listener.Connection, completion: Completion) {
+  // The ring is about to be lost, so the producer had better keep this one.
+  if listener.is_stopping() { fail listener.EndReason.draining }
+
   connection.send(if Relay.submit(completion) { "ok\n" } else { "full\n" })
 }
 
