@@ -1,5 +1,7 @@
 // The ring, as a row of 16-byte slots. A short completion takes one slot, and a long one takes two
 // that are side by side. Positions are kept in slots, so a byte offset can't be misaligned.
+must not panic
+
 import ./completion { Block, Completion, block_size }
 
 // A long completion that arrives at the last slot needs three slots, counting its padding. A
@@ -20,8 +22,40 @@ pub type Ring {
   head_slot: Size = 0,
   used_slots: Size = 0,  // including padding
 } where min_slots <= slots.size <= max_slots and head_slot < slots.size and used_slots <= slots.size
+  // The slots in use run from the head to the tail, and all the others are free.
+  claim every index in 0..@slots.size {
+    (@slots[index] is :free) == (distance_to(index, @head_slot, @slots.size) >= @used_slots)
+  }
+
+  // No entry straddles the end: a long one's second half is always in the very next slot.
+  claim every index in 0..@slots.size {
+    if @slots[index] is :long(_) {
+      index + 1 < @slots.size and @slots[index + 1] is :extra_status(_)
+    }
+  }
+
+  // A second half never stands alone, and the head is never inside an entry.
+  claim every index in 0..@slots.size {
+    if @slots[index] is :extra_status(_) {
+      index > 0 and @slots[index - 1] is :long(_) and index != @head_slot
+    }
+  }
+
+  // Padding only fills the last slot, ahead of a long entry that would have wrapped.
+  claim every index in 0..@slots.size {
+    if @slots[index] is :padding {
+      index == @slots.size - 1 and @slots[0] is :long(_) and @head_slot != 0
+    }
+  }
+
+// How many slots `index` is past the head, going around the ring.
+spec fn distance_to(index: Int, head: Int, slot_count: Int) -> Int {
+  if index >= head { index - head } else { index + slot_count - head }
+}
 
 pub fn Ring.new(capacity: Capacity) -> Ring {
+  claim result.capacity() == capacity and result.used_bytes() == 0
+
   Ring { slots: List.filled(capacity / block_size, Slot.free) }
 }
 
@@ -29,11 +63,24 @@ fn Ring.tail_slot(self) -> Size { slot_after(@head_slot, @used_slots, @slots.siz
 
 // Returns the slot that's `distance` past `start`, going around the ring at most once.
 fn slot_after(start: Size, distance: Size, slot_count: Size) -> Size {
+  proved require start < slot_count and distance <= slot_count
+
   if distance < slot_count - start { start + distance } else { distance - (slot_count - start) }
 }
 
 // Adds a completion at the tail. Returns false, and changes nothing, if there's no room for it.
 pub fn Ring.push(edit self, completion: Completion) -> Bool {
+  // It's refused exactly when it doesn't fit, along with the padding that it would need.
+  spec size = if completion is :short(_) { 16 } else { 32 }
+  spec space_to_end = old @capacity() - old @tail()
+  spec needed = if size > space_to_end { space_to_end + size } else { size }
+  claim result == (old @used_bytes() + needed <= old @capacity())
+  claim if result { @used_bytes() == old @used_bytes() + needed } else { identical(self, old self) }
+  claim @capacity() == old @capacity() and @head() == old @head()
+
+  // No producer is shut out for good.
+  claim if old @is_empty() { result }
+
   tail = @tail_slot()
   free_slots = @slots.size - @used_slots
   match completion {
@@ -77,6 +124,8 @@ pub fn Ring.oldest(self) -> Completion? {
 
 // Removes the oldest completion, along with any padding in front of it.
 pub fn Ring.pop(edit self) -> Completion? {
+  claim @capacity() == old @capacity() and @tail() == old @tail()
+
   completion = try @oldest()
   freed_slots = match completion {
     :short(_) => 1
@@ -93,12 +142,25 @@ pub fn Ring.pop(edit self) -> Completion? {
 }
 
 // The offset in bytes of the first slot in use, or of the tail if the ring is empty.
-pub fn Ring.head(self) -> Size { @head_slot * block_size }
+pub fn Ring.head(self) -> Size {
+  claim result % 16 == 0 and result < @capacity()
+
+  @head_slot * block_size
+}
 
 // The offset in bytes just past the newest entry. At the end of the ring, it goes back to 0.
-pub fn Ring.tail(self) -> Size { @tail_slot() * block_size }
+pub fn Ring.tail(self) -> Size {
+  claim result % 16 == 0 and result < @capacity()
+  claim result == (@head() + @used_bytes()) % @capacity()
+
+  @tail_slot() * block_size
+}
 
 // This counts padding too.
-pub fn Ring.used_bytes(self) -> Size { @used_slots * block_size }
+pub fn Ring.used_bytes(self) -> Size {
+  claim result <= @capacity()
+
+  @used_slots * block_size
+}
 
 pub fn Ring.capacity(self) -> Size { @slots.size * block_size }
