@@ -53,8 +53,12 @@ spec fn distance_to(index: Int, head: Int, slot_count: Int) -> Int {
   if index >= head { index - head } else { index + slot_count - head }
 }
 
+// The completions in the ring, oldest first.
+pub spec fn Ring.pending(self) -> [Completion] { completions_in(@slots, @head_slot, @used_slots) }
+
 pub fn Ring.new(capacity: Capacity) -> Ring {
   claim result.capacity() == capacity and result.used_bytes() == 0
+  claim result.pending().size == 0
 
   Ring { slots: List.filled(capacity / block_size, Slot.free) }
 }
@@ -70,6 +74,9 @@ fn slot_after(start: Size, distance: Size, slot_count: Size) -> Size {
 
 // Adds a completion at the tail. Returns false, and changes nothing, if there's no room for it.
 pub fn Ring.push(edit self, completion: Completion) -> Bool {
+  // It goes behind all the others, which stay as they were.
+  claim @pending() == if result { old @pending() + [completion] } else { old @pending() }
+
   // It's refused exactly when it doesn't fit, along with the padding that it would need.
   spec size = if completion is :short(_) { 16 } else { 32 }
   spec space_to_end = old @capacity() - old @tail()
@@ -81,6 +88,7 @@ pub fn Ring.push(edit self, completion: Completion) -> Bool {
   // No producer is shut out for good.
   claim if old @is_empty() { result }
 
+  spec before = self
   tail = @tail_slot()
   free_slots = @slots.size - @used_slots
   match completion {
@@ -102,13 +110,26 @@ pub fn Ring.push(edit self, completion: Completion) -> Bool {
     }
   }
 
+  proof same_completions(before.slots, @slots, @head_slot, before.used_slots)
+  prove @pending() == before.pending() + [completion] by {
+    unfold completions_in(@slots, @head_slot, @used_slots) 4
+  }
+
   true
 }
 
-pub fn Ring.is_empty(self) -> Bool { @used_slots == 0 }
+pub fn Ring.is_empty(self) -> Bool {
+  claim result == (@pending().size == 0)
+
+  proof starts_with_oldest(self)
+  @used_slots == 0
+}
 
 // Returns the completion that `pop` would, and leaves it in the ring.
 pub fn Ring.oldest(self) -> Completion? {
+  claim result == @pending().first()
+
+  proof starts_with_oldest(self)
   if @is_empty() { return none }
 
   start = if @slots[@head_slot] is :padding { 0 } else { @head_slot }
@@ -124,8 +145,12 @@ pub fn Ring.oldest(self) -> Completion? {
 
 // Removes the oldest completion, along with any padding in front of it.
 pub fn Ring.pop(edit self) -> Completion? {
+  // It returns the first of the pending completions, and leaves exactly the rest.
+  claim result == (old @pending()).first()
+  claim old @pending() == if result is some(popped) { [popped] + @pending() } else { @pending() }
   claim @capacity() == old @capacity() and @tail() == old @tail()
 
+  spec before = self
   completion = try @oldest()
   freed_slots = match completion {
     :short(_) => 1
@@ -138,6 +163,12 @@ pub fn Ring.pop(edit self) -> Completion? {
 
   @head_slot = slot_after(@head_slot, freed_slots, @slots.size)
   @used_slots -= freed_slots
+  proof split_completions(before.slots, before.head_slot, freed_slots, @used_slots)
+  proof same_completions(before.slots, @slots, @head_slot, @used_slots)
+  prove completions_in(before.slots, before.head_slot, freed_slots) == [completion] by {
+    unfold completions_in(before.slots, before.head_slot, freed_slots) 4
+  }
+
   completion
 }
 
@@ -164,3 +195,68 @@ pub fn Ring.used_bytes(self) -> Size {
 }
 
 pub fn Ring.capacity(self) -> Size { @slots.size * block_size }
+
+// ## What the slots hold, for the claims
+
+spec fn wrapped(index: Int, slot_count: Int) -> Int {
+  if index < slot_count { index } else { index - slot_count }
+}
+
+// The completion that starts at a slot, if one does.
+spec fn completion_at(slots: [Slot], index: Int) -> [Completion] {
+  match slots.get(index) {
+    some(:short(block)) => [Completion.short(block)]
+    some(:long(block)) if slots.get(index + 1) is some(:extra_status(extra_status)) => [
+      Completion.long(block, extra_status),
+    ]
+    else => []
+  }
+}
+
+// The completions that start in the `count` slots from `start` on, going around the ring.
+spec fn completions_in(slots: [Slot], start: Int, count: Int) -> [Completion] {
+  if count <= 0 { return [] }
+  completions_in(slots, start, count - 1)
+    + completion_at(slots, wrapped(start + count - 1, slots.size))
+}
+
+// Writing outside a run of slots doesn't change what the run holds.
+proof fn same_completions(a: [Slot], b: [Slot], start: Int, count: Int) {
+  require a.size == b.size and 0 <= start < a.size and count <= a.size
+  require every index in 0..a.size {
+    if distance_to(index, start, a.size) < count {
+      completion_at(a, index) == completion_at(b, index)
+    }
+  }
+
+  claim completions_in(a, start, count) == completions_in(b, start, count)
+
+  if count > 0 { same_completions(a, b, start, count - 1) }
+}
+
+// A run of slots can be read in two parts.
+proof fn split_completions(slots: [Slot], start: Int, first: Int, rest: Int) {
+  require 0 <= start < slots.size and first >= 0 and rest >= 0 and first + rest <= slots.size
+  claim completions_in(slots, start, first + rest)
+    == completions_in(slots, start, first)
+      + completions_in(slots, wrapped(start + first, slots.size), rest)
+
+  if rest > 0 { split_completions(slots, start, first, rest - 1) }
+}
+
+// The first pending completion is at the head, or just past the padding there.
+proof fn starts_with_oldest(ring: Ring) {
+  spec is_padded = ring.slots[ring.head_slot] is :padding
+  spec start = if is_padded { 0 } else { ring.head_slot }
+  claim if ring.used_slots > 0 {
+    ring.pending().size > 0 and completion_at(ring.slots, start) == [ring.pending()[0]]
+  }
+
+  if ring.used_slots > 0 {
+    first = if is_padded { 2 } else { 1 }
+    split_completions(ring.slots, ring.head_slot, first, ring.used_slots - first)
+    prove completions_in(ring.slots, ring.head_slot, first) == completion_at(ring.slots, start) by {
+      unfold completions_in(ring.slots, ring.head_slot, first) 3
+    }
+  }
+}
