@@ -9,6 +9,9 @@ pub type Completion = short(Block) | long(Block, Block)
 
 // Returns none unless there are exactly 16 or 32 bytes.
 pub fn Completion.from_bytes(bytes: [u8]) -> Completion? {
+  claim (result is not none) == (bytes.size == 16 or bytes.size == 32)
+  claim if result is some(completion) { completion.to_bytes() == bytes }
+
   if bytes.size == block_size { return :short(block_at(bytes, 0)) }
   if bytes.size == 2 * block_size {
     return :long(block_at(bytes, 0), block_at(bytes, block_size))
@@ -19,6 +22,7 @@ pub fn Completion.from_bytes(bytes: [u8]) -> Completion? {
 
 fn block_at(bytes: [u8], start: Size) -> Block {
   require start + block_size <= bytes.size
+  claim result[..] == bytes[start..start + block_size]
 
   var block: Block = [0; block_size]
   for index in 0..block_size { block[index] = bytes[start + index] }

@@ -1,5 +1,7 @@
 // The state that all connections share: the ring, and the consumers in line for it. It's edited in
-// place, since a draft would copy the ring.
+// place, since a draft would copy the ring. A panic here would end the server, and lose the ring.
+must not panic
+
 import server/waiters
 import ./completion { Completion }
 import ./ring { Capacity, Ring }
@@ -25,6 +27,9 @@ pub fn new(capacity: Capacity) -> State { State { ring: Ring.new(capacity) } }
 
 // Returns false if the ring has no room.
 pub fn State.submit(edit self, completion: Completion) -> Bool {
+  claim @ring.pending()
+    == if result { old @ring.pending() + [completion] } else { old @ring.pending() }
+
   is_accepted = @ring.push(completion)
   @wake_next_consumer()
   is_accepted
@@ -32,12 +37,21 @@ pub fn State.submit(edit self, completion: Completion) -> Bool {
 
 // Only call this at a consumer's turn, or it jumps the line.
 pub fn State.pop(edit self) -> Completion? {
+  claim result == (old @ring.pending()).first()
+  claim old @ring.pending()
+    == if result is some(popped) { [popped] + @ring.pending() } else { @ring.pending() }
+
   completion = @ring.pop()
   @wake_next_consumer()
   completion
 }
 
 pub fn State.status(self) -> Status {
+  claim result.oldest == @ring.pending().first()
+  claim result.used <= result.capacity
+  claim result.head % 16 == 0 and result.head < result.capacity
+  claim result.tail % 16 == 0 and result.tail < result.capacity
+
   Status {
     used: @ring.used_bytes(),
     capacity: @ring.capacity(),
@@ -49,6 +63,8 @@ pub fn State.status(self) -> Status {
 }
 
 pub fn State.answer_consumer(edit self, query: waiters.Query) -> waiters.Reply {
+  claim identical(@ring, old @ring)
+
   turns = @open_turns()
   @consumers.answer(query, _ => turns)
 }
