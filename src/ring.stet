@@ -111,6 +111,8 @@ pub fn Ring.push(edit self, completion: Completion) -> Bool {
   }
 
   proof same_completions(before.slots, @slots, @head_slot, before.used_slots)
+
+  // The new slots, three at most, hold just this completion.
   prove @pending() == before.pending() + [completion] by {
     unfold completions_in(@slots, @head_slot, @used_slots) 4
   }
@@ -121,7 +123,7 @@ pub fn Ring.push(edit self, completion: Completion) -> Bool {
 pub fn Ring.is_empty(self) -> Bool {
   claim result == (@pending().size == 0)
 
-  proof starts_with_oldest(self)
+  proof starts_with_oldest(self)  // Padding is never in the ring by itself.
   @used_slots == 0
 }
 
@@ -165,6 +167,8 @@ pub fn Ring.pop(edit self) -> Completion? {
   @used_slots -= freed_slots
   proof split_completions(before.slots, before.head_slot, freed_slots, @used_slots)
   proof same_completions(before.slots, @slots, @head_slot, @used_slots)
+
+  // The freed slots, three at most, held just this completion.
   prove completions_in(before.slots, before.head_slot, freed_slots) == [completion] by {
     unfold completions_in(before.slots, before.head_slot, freed_slots) 4
   }
@@ -255,8 +259,5 @@ proof fn starts_with_oldest(ring: Ring) {
   if ring.used_slots > 0 {
     first = if is_padded { 2 } else { 1 }
     split_completions(ring.slots, ring.head_slot, first, ring.used_slots - first)
-    prove completions_in(ring.slots, ring.head_slot, first) == completion_at(ring.slots, start) by {
-      unfold completions_in(ring.slots, ring.head_slot, first) 3
-    }
   }
 }
