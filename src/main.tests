@@ -55,6 +55,13 @@ test "a bad line closes the connection, and nothing after it is carried out" wit
   })
 }
 
+test "replies that were held back arrive before the goodbye" with scenarios {
+  bad_line = each("push", "x".repeat(1000))
+  with_server(() => {
+    expect send("a", "submit {short(1)}\n{bad_line}\n") == "ok\nbye bad-request\n"
+  })
+}
+
 test "a silent client is disconnected after a minute" with scenarios {
   with_server(() => {
     expect submit(short(1)) == "ok\n"
