@@ -19,3 +19,16 @@
 6. Consumers are served first come, first served, and none is left waiting while there's a
    completion for it.
 7. A consumer whose hang-up has reached the server takes no more completions.
+
+## Other rules
+- Padding counts as in use until the long completion behind it is popped.
+- Refused producers aren't kept in line, so on a ring that stays nearly full, short completions can
+  keep taking the room that a long one needs.
+- The smallest ring is 48 bytes, because a smaller one could refuse a long completion while empty.
+- A consumer may wait forever. Any other client gets `bye idle` after 60 seconds of silence, and one
+  that stops reading its replies for 60 seconds is disconnected.
+- Waiting consumers may hold three quarters of the connections that the process's limits allow, so
+  that producers can still get in. Past that, a `pop` gets `bye busy`.
+- A request line is at most 256 bytes, and ends in LF or CR LF. Hex may be in either case, and is
+  sent back in lower case.
+- After SIGTERM, a `submit` gets `bye stopping`, and the server logs how many bytes it leaves unpopped.
