@@ -19,14 +19,18 @@
 6. Consumers are served first come, first served, and none is left waiting while there's a
    completion for it.
 7. A consumer whose hang-up has reached the server takes no more completions.
+8. A consumer that's slow to read loses nothing by it, unless the server stops first.
 
 ## Other rules
 - Padding counts as in use until the long completion behind it is popped.
 - Refused producers aren't kept in line, so on a ring that stays nearly full, short completions can
   keep taking the room that a long one needs.
 - The smallest ring is 48 bytes, because a smaller one could refuse a long completion while empty.
-- A consumer may wait forever. Any other client gets `bye idle` after 60 seconds of silence, and one
-  that stops reading its replies for 60 seconds is disconnected.
+- A client is a consumer from its first `pop` on. It may wait for a completion forever, and may stop
+  reading for any length of time. Any other client that stops reading its replies for 60 seconds is
+  disconnected.
+- A client that isn't waiting for a reply gets `bye idle` after 60 seconds of silence.
+- A consumer's connection isn't closed until its system has received all of its completions.
 - Waiting consumers may hold three quarters of the connections that the process's limits allow, so
   that producers can still get in. Past that, a `pop` gets `bye busy`.
 - A request line is at most 256 bytes, and ends in LF or CR LF. Hex may be in either case, and is

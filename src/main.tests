@@ -2,9 +2,10 @@
 import tasks
 import server/scenarios { checkpoint, close, send_sigterm, start, wait, write_bytes }
 
-// Starts the server with a ring of four slots, and runs `scenario` against it.
-fn with_server(scenario: fn()) {
-  scenarios.run(main, settings: ["--listen", "127.0.0.1:8090", "--capacity", "64"], scenario)
+// Starts the server, by default with a ring of four slots, and runs `scenario` against it.
+fn with_server(capacity: Int = 64, scenario: fn()) {
+  settings = ["--listen", "127.0.0.1:8090", "--capacity", "{capacity}"]
+  scenarios.run(main, settings: settings, scenario)
 }
 
 // Sends text on the named connection, which stays open, and returns what arrives within a second.
@@ -127,6 +128,25 @@ test "a consumer that hangs up while it waits takes nothing" with scenarios {
     })
 
     expect receive("b") == popped(short(1))
+  })
+}
+
+// Submits the short records from 0 up to `count`.
+fn fill(count: Size) {
+  requests = List.filled_by(count, id => "submit {short(id)}\n").join("")
+  expect send("producer", requests) == "ok\n".repeat(count)
+}
+
+fn popped_up_to(count: Size) -> Text { List.filled_by(count, id => popped(short(id))).join("") }
+
+test "a consumer that stops reading loses nothing, however long it pauses" with scenarios {
+  count = 2000  // Their lines are more than the simulated network holds.
+  with_server(capacity: 16 * count, () => {
+    expect send("a", "pop\n".repeat(count)) == ""
+    fill(count)
+    wait(2h)
+    expect not status().starts_with("used=0 ")
+    expect receive("a") == popped_up_to(count)
   })
 }
 

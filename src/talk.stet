@@ -20,7 +20,21 @@ const never_woken = tasks.Notify.new()
 // every connection, no producer could get in, and they'd wait forever.
 pub fn max_waiting_consumers() -> Int { options.effective_max_connections() * 3 / 4 }
 
+// A client is a consumer from its first pop on.
+type Client { is_consumer: Bool = false }
+
 pub fn handle_connection(edit connection: listener.Connection, max_waiting: Int) {
+  var client = Client {}
+  answer_requests(edit connection, edit client, max_waiting) catch reason {
+    if client.is_consumer and reason is not :aborted { wait_for_delivery(connection.socket) }
+    fail reason
+  }
+
+  connection.flush()
+  if client.is_consumer { wait_for_delivery(connection.socket) }
+}
+
+fn answer_requests(edit connection: listener.Connection, edit client: Client, max_waiting: Int) {
   loop {
     connection.mark_idle()
     line = connection.read_line(protocol.max_line_size)
@@ -29,7 +43,12 @@ pub fn handle_connection(edit connection: listener.Connection, max_waiting: Int)
     request = protocol.parse_request(line) else return connection.send(bad_request)
     match request {
       :submit(completion) => submit(edit connection, completion)
-      :pop => pop(edit connection, max_waiting)
+      :pop => {
+        // Giving up on a consumer that's slow to read would discard the completions on their way.
+        client.is_consumer = true
+        connection.write_timeout = forever
+        pop(edit connection, max_waiting)
+      }
       :status => connection.send(protocol.status_line(Relay.status()))
     }
   }
@@ -70,6 +89,25 @@ fn pop(edit connection: listener.Connection, max_waiting: Int) {
 
 fn has_hung_up(edit connection: listener.Connection) -> Bool {
   connection.wait_for(never_woken, 0s, () => false) is :peer_closed
+}
+
+// Waits until the consumer's system has all that it was sent. If the socket were closed sooner, one
+// more request would reset the connection, and discard the completions that were still on this
+// side.
+fn wait_for_delivery(socket: net.ConnId) {
+  tasks.cancel_when(
+    () => {
+      while Net.unacked_bytes(socket) > 0 and Net.peek(socket) is not :broken {
+        if listener.is_draining() or tasks.sleep(100ms) is not :woke { return }
+      }
+    },
+    () => {
+      // The consumer may not read until it has finished sending, so take its input and drop it.
+      var ignored = List<u8>()
+      while Net.read(socket, edit ignored, 4096) is :ok(_) { ignored.clear() }
+      _ = tasks.sleep(forever)
+    },
+  )
 }
 
 // Tells the client why its connection is ending, if it can still be told.

@@ -1,0 +1,64 @@
+// Checks on real sockets that consumers which hang up, fall behind or crowd in do no harm.
+import exec
+import tasks
+import ./harness { Client, check, fill, record, with_server }
+
+fn dead_consumer_takes_nothing(server: exec.Child) {
+  var producer = Client()
+  for id in 0..2 {
+    check(producer.ask("submit {record(id)}") == "ok", "a submit")
+  }
+
+  // Pause the server, so that the requests and the hang-up reach it together.
+  check(Exec.signal(server, :stop, false) is :done, "the signal is sent")
+  var consumer = Client()
+  consumer.send("pop\npop\n")
+  Net.shutdown(consumer.socket)
+  check(Exec.signal(server, :cont, false) is :done, "the signal is sent")
+
+  check(consumer.socket.next() is none, "a consumer that has hung up is sent nothing")
+  for id in 0..2 {
+    check(producer.ask("pop") == "completion {record(id)}", "nothing was lost")
+  }
+}
+
+fn waiting_consumers_leave_room_for_a_producer() {
+  // Add consumers until one is turned away. Each one's status shows how many are ahead of it.
+  var consumers = List<Client>()
+  loop {
+    var consumer = Client()
+    if not consumer.ask("status\npop").contains(" waiting={consumers.size} ") { break }
+    consumers.push(consumer)
+  }
+
+  check(consumers.size > 100, "most connections can be used for waiting")
+  check(consumers[consumers.size - 1].receive() == "bye busy", "the last consumer is refused")
+
+  var producer = Client()
+  check(producer.ask("submit {record(1)}") == "ok", "a producer still gets in")
+  check(consumers[0].receive() == "completion {record(1)}", "the first consumer is served")
+}
+
+// The consumer's system takes only some of these completions until it reads, so the rest are still
+// at the server when that has finished with the connection.
+fn goodbye_discards_no_completions() {
+  count = 3000
+  fill(count)
+  var consumer = Client()
+  consumer.send("pop\n".repeat(count) + "nonsense\n")
+  _ = tasks.sleep(4s)  // This is longer than the listener keeps a finished connection.
+  consumer.send("pop\n")
+  for id in 0..count {
+    check(consumer.receive() == "completion {record(id)}", "nothing was lost")
+  }
+
+  check(consumer.receive() == "bye bad-request", "the goodbye comes last")
+}
+
+fn main() {
+  with_server(64, server => dead_consumer_takes_nothing(server))
+  with_server(1 << 20, _ => goodbye_discards_no_completions())
+
+  few_files = exec.ResourceLimit { resource: :files, soft: 256, hard: 256 }
+  with_server(64, limits: [few_files], _ => waiting_consumers_leave_room_for_a_producer())
+}

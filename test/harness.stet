@@ -1,0 +1,72 @@
+// Starts the built server for a script, and talks to it. Its path is in PROGRAM, and a free port is
+// in PORT.
+import exec
+import net
+import settings
+import server/listener
+
+pub fn check(holds: Bool, what: Str) {
+  if not holds { panic("failed: {what}") }
+}
+
+// Runs `work` against a new server, which then has to stop cleanly.
+pub fn with_server<E>(
+  capacity: Int,
+  limits: List<exec.ResourceLimit> = [],
+  work: fn(exec.Child) fails E,
+) {
+  program = Env.get("PROGRAM") else panic("PROGRAM isn't set")
+  arguments = ["--listen", "127.0.0.1:{server_port().number()}", "--capacity", "{capacity}"]
+  :started(server) = exec.start(exec.any_program(program, arguments), exec.Start {
+    output: :pipe,
+    error: :inherit,
+    limits,
+  }) else panic("the server didn't start")
+
+  check(Exec.stream(server, :output)?.next() is not none, "the server starts")
+  work(server)
+  check(exec.stop(server, :term, 10s) is :exited(0), "the server stops cleanly")
+}
+
+fn server_port() -> net.Port { settings.port("PORT") else panic("PORT isn't set") }
+
+pub type Client { pub socket: net.Conn, lines: listener.Connection }
+
+pub fn Client.new() -> Client {
+  socket = net.connect("127.0.0.1", server_port())
+  lines = listener.wrap_outgoing(socket.id(), 30s)
+  Client { socket, lines }
+}
+
+pub fn Client.send(edit self, text: Str) {
+  @lines.send(text)
+  @lines.flush()
+}
+
+pub fn Client.receive(edit self) -> Text { @lines.read_line(256).utf8_lossy() }
+
+pub fn Client.ask(edit self, line: Str) -> Text {
+  @send("{line}\n")
+  @receive()
+}
+
+// Every third record is short, so the long ones keep arriving at the last slot.
+pub fn record(id: Int) -> Text {
+  if id % 3 == 0 { id.hex(32) } else { id.hex(32) + (id + 1).hex(32) }
+}
+
+// Submits the records from 0 up to `count`.
+pub fn fill(count: Int) {
+  var producer = Client()
+  for start in 0..count by 500 {
+    for id in start..min(start + 500, count) { producer.lines.send("submit {record(id)}\n") }
+    for _ in start..min(start + 500, count) { check(producer.receive() == "ok", "there's room") }
+  }
+}
+
+// Reads the records that `fill` submitted, from 0 up to `count`.
+pub fn Client.expect_records(edit self, count: Int) {
+  for id in 0..count {
+    check(@receive() == "completion {record(id)}", "nothing was lost")
+  }
+}
