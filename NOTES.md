@@ -31,8 +31,8 @@
   disconnected.
 - A client that isn't waiting for a reply gets `bye idle` after 60 seconds of silence.
 - A consumer's connection isn't closed until its system has received all of its completions.
-- Waiting consumers may hold three quarters of the connections that the process's limits allow, so
-  that producers can still get in. Past that, a `pop` gets `bye busy`.
+- Consumers, waiting or not, may hold three quarters of the connections that the process's limits
+  allow, so that producers can still get in. Past that, a client's first `pop` gets `bye busy`.
 - A request line is at most 256 bytes, and ends in LF or CR LF. Hex may be in either case, and is
   sent back in lower case.
 - After SIGTERM, a `submit` gets `bye stopping`, and the server logs how many bytes it leaves unpopped.

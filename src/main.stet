@@ -19,13 +19,13 @@ fn main() {
 }
 
 pub fn serve(address: net.Address) {
-  max_waiting = talk.max_waiting_consumers()
+  max_consumers = talk.max_consumers()
   has_listened = listener.serve(
     address.host,
     address.port,
     talk.options,
     port => Console.line("listening on {address.line_with_port(port)}"),
-    connection => talk.handle_connection(edit connection, max_waiting),
+    connection => talk.handle_connection(edit connection, max_consumers),
     talk.send_goodbye,
   )
   if not has_listened { tasks.quit(1) }

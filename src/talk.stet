@@ -5,7 +5,7 @@ import server/listener
 import server/waiters
 import ./completion { Completion }
 import ./protocol
-import ./relay { Relay }
+import ./relay { Relay, Seat }
 
 pub const options: listener.Options = listener.Options {
   files_per_connection: 0,
@@ -16,25 +16,25 @@ pub const options: listener.Options = listener.Options {
 const bad_request = "bye bad-request\n"
 const never_woken = tasks.Notify.new()
 
-// A waiting consumer keeps its connection until a producer submits something. If consumers held
-// every connection, no producer could get in, and they'd wait forever.
-pub fn max_waiting_consumers() -> Int { options.effective_max_connections() * 3 / 4 }
+// A consumer keeps its connection for as long as it waits, or leaves its completions unread. If
+// consumers held every connection, no producer could get in, and they'd wait forever.
+pub fn max_consumers() -> Int { options.effective_max_connections() * 3 / 4 }
 
-// A client is a consumer from its first pop on.
-type Client { is_consumer: Bool = false }
+// A client is a consumer, and has a seat, from its first pop on.
+type Client { seat: Seat? = none }
 
-pub fn handle_connection(edit connection: listener.Connection, max_waiting: Int) {
+pub fn handle_connection(edit connection: listener.Connection, max_seats: Int) {
   var client = Client {}
-  answer_requests(edit connection, edit client, max_waiting) catch reason {
-    if client.is_consumer and reason is not :aborted { wait_for_delivery(connection.socket) }
+  answer_requests(edit connection, edit client, max_seats) catch reason {
+    if client.seat is not none and reason is not :aborted { wait_for_delivery(connection.socket) }
     fail reason
   }
 
   connection.flush()
-  if client.is_consumer { wait_for_delivery(connection.socket) }
+  if client.seat is not none { wait_for_delivery(connection.socket) }
 }
 
-fn answer_requests(edit connection: listener.Connection, edit client: Client, max_waiting: Int) {
+fn answer_requests(edit connection: listener.Connection, edit client: Client, max_seats: Int) {
   loop {
     connection.mark_idle()
     line = connection.read_line(protocol.max_line_size)
@@ -44,14 +44,20 @@ fn answer_requests(edit connection: listener.Connection, edit client: Client, ma
     match request {
       :submit(completion) => submit(edit connection, completion)
       :pop => {
-        // Giving up on a consumer that's slow to read would discard the completions on their way.
-        client.is_consumer = true
-        connection.write_timeout = forever
-        pop(edit connection, max_waiting)
+        if client.seat is none { client.seat = become_consumer(edit connection, max_seats) }
+        pop(edit connection)
       }
       :status => connection.send(protocol.status_line(Relay.status()))
     }
   }
+}
+
+fn become_consumer(edit connection: listener.Connection, max_seats: Int) -> Seat {
+  seat = Relay.take_seat(tasks.current_unit(), max_seats) else fail listener.EndReason.full
+
+  // Giving up on a consumer that's slow to read would discard the completions on their way to it.
+  connection.write_timeout = forever
+  seat
 }
 
 fn submit(edit connection: listener.Connection, completion: Completion) {
@@ -62,13 +68,12 @@ fn submit(edit connection: listener.Connection, completion: Completion) {
 }
 
 // Waits in line for the next completion, and sends it.
-fn pop(edit connection: listener.Connection, max_waiting: Int) {
+fn pop(edit connection: listener.Connection) {
   connection.flush()
 
   // The line only notices a hang-up by a consumer that has to wait. Without this, the requests that
   // a dead consumer left behind would take completions that nobody reads.
   if has_hung_up(edit connection) { fail listener.EndReason.closed }
-  if Relay.status().waiting >= max_waiting { fail listener.EndReason.full }
 
   popped = waiters.wait_in_queue(
     edit connection,

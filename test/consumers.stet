@@ -39,6 +39,36 @@ fn waiting_consumers_leave_room_for_a_producer() {
   check(consumers[0].receive() == "completion {record(1)}", "the first consumer is served")
 }
 
+// Consumers that aren't waiting count too, since one that stops reading is never disconnected.
+fn served_consumers_leave_room_for_a_producer() {
+  fill(4000)
+  var consumers = List<Client>()
+  loop {
+    var consumer = Client()
+    reply = consumer.ask("pop")
+    if reply == "bye busy" { break }
+    check(reply == "completion {record(consumers.size)}", "a consumer is served or refused")
+    consumers.push(consumer)
+  }
+
+  served = consumers.size
+  check(served > 100, "most connections can be used by consumers")
+  var producer = Client()
+  check(producer.ask("submit {record(1)}") == "ok", "a producer still gets in")
+
+  Net.shutdown(consumers[0].socket)
+  check(consumers[0].socket.next() is none, "a consumer leaves")
+  check(producer.ask("pop") == "completion {record(served)}", "another takes its place")
+
+  // This one dies while the server is waiting to deliver its completions.
+  consumers[1].send("pop\n".repeat(3000) + "nonsense\n")
+  _ = tasks.sleep(500ms)
+  Net.close(consumers[1].socket)
+  _ = tasks.sleep(2s)
+  var newcomer = Client()
+  check(newcomer.ask("pop").starts_with("completion "), "a dead consumer gives up its place")
+}
+
 // The consumer's system takes only some of these completions until it reads, so the rest are still
 // at the server when that has finished with the connection.
 fn goodbye_discards_no_completions() {
@@ -61,4 +91,5 @@ fn main() {
 
   few_files = exec.ResourceLimit { resource: :files, soft: 256, hard: 256 }
   with_server(64, limits: [few_files], _ => waiting_consumers_leave_room_for_a_producer())
+  with_server(1 << 20, limits: [few_files], _ => served_consumers_leave_room_for_a_producer())
 }
