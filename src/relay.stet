@@ -38,16 +38,27 @@ pub fn State.submit(edit self, completion: Completion) -> Bool {
   claim @ring.pending()
     == if result { old @ring.pending() + [completion] } else { old @ring.pending() }
 
+  // Nobody sleeps through a new completion.
+  claim if result { has_woken_a_consumer() }
+
   is_accepted = @ring.push(completion)
   @wake_next_consumer()
   is_accepted
 }
 
-// Only call this at a consumer's turn, or it jumps the line.
-pub fn State.pop(edit self) -> Completion? {
-  claim result == (old @ring.pending()).first()
+// Returns none if the ring is empty, or another consumer is ahead of this one.
+pub fn State.pop(edit self, consumer: tasks.UnitId) -> Completion? {
+  // Only the first in line is served, or a newcomer if there's no line.
+  spec first = (old @consumers).first(consumer_key)
+  spec is_next = first is none or first == consumer
+  claim result == if is_next { (old @ring.pending()).first() } else { none }
   claim old @ring.pending()
     == if result is some(popped) { [popped] + @ring.pending() } else { @ring.pending() }
+
+  // If that leaves a completion, the next consumer can have it.
+  claim if result is not none and @ring.pending().size > 0 { has_woken_a_consumer() }
+
+  if @consumers.first(consumer_key) is some(front) and front != consumer { return none }
 
   completion = @ring.pop()
   @wake_next_consumer()
@@ -99,5 +110,12 @@ fn State.wake_next_consumer(edit self) { @consumers.wake(consumer_key, @open_tur
 // Consumers take their turns one at a time, however many completions there are. If several were
 // woken together, a later one could pop first and get the older completion.
 fn State.open_turns(self) -> Size {
+  claim result == min(@ring.pending().size, 1)
+
   if @ring.is_empty() { 0 } else { 1 }
+}
+
+// Whether the line was told that its first consumer may take a turn.
+spec fn has_woken_a_consumer() -> Bool {
+  any waiters.Waiters.wake(_, key, turns) returned _ { key == consumer_key and turns == 1 }
 }

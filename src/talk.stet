@@ -81,7 +81,7 @@ fn pop(edit connection: listener.Connection) {
     forever,
     waiters.WaitOptions {},
     query => Relay.answer_consumer(query),
-    _ => Relay.pop(),
+    _ => Relay.pop(tasks.current_unit()),
   )
 
   // With no timeout, only a shutdown ends the wait empty-handed.
