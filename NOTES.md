@@ -18,7 +18,8 @@
 5. A completion is refused as `full` only if there's no room for it, and then nothing changes.
 6. Consumers are served first come, first served, and none is left waiting while there's a
    completion for it.
-7. A consumer whose hang-up has reached the server takes no more completions.
+7. A consumer whose hang-up has reached the server takes no more completions. While it waits, all of
+   its input is read, so its hang-up can't be held back.
 8. A consumer that's slow to read loses nothing by it, unless the server stops first.
 
 ## Other rules
@@ -33,6 +34,6 @@
 - A consumer's connection isn't closed until its system has received all of its completions.
 - Consumers, waiting or not, may hold three quarters of the connections that the process's limits
   allow, so that producers can still get in. Past that, a client's first `pop` gets `bye busy`.
-- A request line is at most 256 bytes, and ends in LF or CR LF. Hex may be in either case, and is
-  sent back in lower case.
+- A request line is at most 256 bytes, not counting its LF or CR LF. Hex may be in either case, and
+  is sent back in lower case.
 - After SIGTERM, a `submit` gets `bye stopping`, and the server logs how many bytes it leaves unpopped.

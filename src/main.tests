@@ -56,6 +56,22 @@ test "a bad line closes the connection, and nothing after it is carried out" wit
   })
 }
 
+test "a line may be 256 bytes and no more, not counting its ending" with scenarios {
+  size = each(255, 256, 257, 258)
+  line = "submit {long(2)}".pad_end(size) + each("\n", "\r\n")
+  expected = if size <= 256 { "ok\n" } else { "bye bad-request\n" }
+  with_server(() => {
+    expect send("a", line) == expected
+    if size <= 256 { expect send("a", "pop\n") == popped(long(2)) }
+
+    // The same goes for a line that arrives during a wait, in whole or in part.
+    cut = each(1, size, size + 1, line.size)
+    expect send("b", "pop\n" + line[..cut]) == ""
+    expect submit(short(1)) == "ok\n"
+    expect receive("b") + send("b", line[cut..]) == popped(short(1)) + expected
+  })
+}
+
 test "replies that were held back arrive before the goodbye" with scenarios {
   bad_line = each("push", "x".repeat(1000))
   with_server(() => {
@@ -147,6 +163,41 @@ test "a consumer that stops reading loses nothing, however long it pauses" with 
     wait(2h)
     expect not status().starts_with("used=0 ")
     expect receive("a") == popped_up_to(count)
+  })
+}
+
+test "a hang-up is noticed behind many unread requests" with scenarios {
+  requests = each("pop\n", "pop\r\n", "pop\nstatus\n").repeat(50_000)
+  with_server(() => {
+    expect send("a", requests) == ""
+    expect status().contains(" waiting=1 ")
+    close("a")
+    wait(1ms)
+    expect status().contains(" waiting=0 ")
+    expect submit(short(1)) == "ok\n"
+    expect send("b", "pop\n") == popped(short(1))
+  })
+}
+
+test "requests that arrive during a wait are answered in order, wherever it ends" with scenarios {
+  requests = "pop\r\nsubmit {short(3)}\r\npop\n"
+  cut = each(0, 2, 4, 5, 20, 45, 46, requests.size)
+  with_server(() => {
+    expect send("a", "pop\n" + requests[..cut / 2]) == ""
+    expect send("a", requests[cut / 2..cut]) == ""
+    expect send("producer", "submit {short(1)}\nsubmit {short(2)}\n") == "ok\nok\n"
+    replies = receive("a") + send("a", requests[cut..])
+    expect replies == popped(short(1)) + popped(short(2)) + "ok\n" + popped(short(3))
+  })
+}
+
+test "a waiting consumer may send 1 MiB of requests besides its pops" with scenarios {
+  with_server(() => {
+    expect send("a", "pop\n".repeat(300_000)) == ""
+    expect send("a", "status \n".repeat((1 << 20) / 8)) == ""
+    expect status().contains(" waiting=1 ")
+    expect send("a", "s") == "bye busy\n"
+    expect status().contains(" waiting=0 ")
   })
 }
 

@@ -3,6 +3,7 @@ import net
 import tasks
 import server/listener
 import server/waiters
+import ./backlog { Backlog }
 import ./completion { Completion }
 import ./protocol
 import ./relay { Relay, Seat }
@@ -10,7 +11,7 @@ import ./relay { Relay, Seat }
 pub const options: listener.Options = listener.Options {
   files_per_connection: 0,
   shutdown_timeout: 4s,
-  limits: tasks.Limits { cpu: :per_slice(10s), memory: 1 << 20 },
+  limits: tasks.Limits { cpu: :per_slice(10s), memory: 8 * backlog.max_size },
 }
 
 const bad_request = "bye bad-request\n"
@@ -21,7 +22,7 @@ const never_woken = tasks.Notify.new()
 pub fn max_consumers() -> Int { options.effective_max_connections() * 3 / 4 }
 
 // A client is a consumer, and has a seat, from its first pop on.
-type Client { seat: Seat? = none }
+type Client { seat: Seat? = none, backlog: Backlog = Backlog.new() }
 
 pub fn handle_connection(edit connection: listener.Connection, max_seats: Int) {
   var client = Client {}
@@ -37,7 +38,7 @@ pub fn handle_connection(edit connection: listener.Connection, max_seats: Int) {
 fn answer_requests(edit connection: listener.Connection, edit client: Client, max_seats: Int) {
   loop {
     connection.mark_idle()
-    line = connection.read_line(protocol.max_line_size)
+    line = next_line(edit connection, edit client.backlog)
 
     // A bad line closes the connection, since the client may be speaking some other protocol.
     request = protocol.parse_request(line) else return connection.send(bad_request)
@@ -45,10 +46,26 @@ fn answer_requests(edit connection: listener.Connection, edit client: Client, ma
       :submit(completion) => submit(edit connection, completion)
       :pop => {
         if client.seat is none { client.seat = become_consumer(edit connection, max_seats) }
-        pop(edit connection)
+        pop(edit connection, edit client.backlog)
       }
       :status => connection.send(protocol.status_line(Relay.status()))
     }
+  }
+}
+
+// What was read during a wait comes before anything that's still in the connection.
+fn next_line(edit connection: listener.Connection, edit unread: Backlog) -> List<u8> {
+  if unread.is_empty() { return connection.read_line(protocol.max_line_size) }
+  if not tasks.yield_now() { fail listener.EndReason.draining }
+
+  loop {
+    if unread.take_line() is some(line) {
+      if line.size > protocol.max_line_size { fail listener.EndReason.too_long }
+      return line
+    }
+
+    // The wait ended partway through a line.
+    unread.add(connection.read_until('\n', protocol.max_line_size + "\r".size) + ['\n'])
   }
 }
 
@@ -67,29 +84,59 @@ fn submit(edit connection: listener.Connection, completion: Completion) {
   connection.send(if Relay.submit(completion) { "ok\n" } else { "full\n" })
 }
 
-// Waits in line for the next completion, and sends it.
-fn pop(edit connection: listener.Connection) {
+// Sends the next completion, as soon as there's one for this consumer.
+fn pop(edit connection: listener.Connection, edit unread: Backlog) {
   connection.flush()
 
   // The line only notices a hang-up by a consumer that has to wait. Without this, the requests that
   // a dead consumer left behind would take completions that nobody reads.
   if has_hung_up(edit connection) { fail listener.EndReason.closed }
 
-  popped = waiters.wait_in_queue(
-    edit connection,
-    [relay.consumer_key],
-    forever,
-    waiters.WaitOptions {},
-    query => Relay.answer_consumer(query),
-    _ => Relay.pop(tasks.current_unit()),
-  )
-
-  // With no timeout, only a shutdown ends the wait empty-handed.
-  completion = popped else fail listener.EndReason.draining
+  completion = Relay.pop(tasks.current_unit()) else wait_in_line(edit connection, edit unread)
   connection.send(protocol.completion_line(completion))
 
   // This is now the only copy, so don't hold it back for the replies to later requests.
   connection.flush()
+}
+
+// TCP holds a hang-up back until the input ahead of it has been read, and `wait_in_queue` would
+// stop reading at a fixed size. So it's told to read nothing, and a second task reads everything.
+fn wait_in_line(edit connection: listener.Connection, edit unread: Backlog) -> Completion {
+  unread.add(connection.buffered())
+  connection.skip(connection.buffered_size())
+
+  socket = connection.socket
+  popped = tasks.cancel_when_with(
+    edit unread,
+    () => waiters.wait_in_queue(
+      edit connection,
+      [relay.consumer_key],
+      forever,
+      waiters.WaitOptions { read_ahead_bytes: 0 },
+      query => Relay.answer_consumer(query),
+      _ => Relay.pop(tasks.current_unit()),
+    ),
+    input => read_ahead(socket, edit input),
+  ) catch reason {
+    fail if unread.is_too_large() { listener.EndReason.full } else { reason }
+  }
+
+  // With no timeout, only a shutdown ends the wait empty-handed.
+  popped else fail listener.EndReason.draining
+}
+
+// Returns, and so cancels the wait, only if the backlog is over its limit.
+fn read_ahead(socket: net.ConnId, edit unread: Backlog) {
+  var input = List<u8>()
+  while not unread.is_too_large() {
+    if Net.read(socket, edit input, 65_536) is not :ok(_) {
+      _ = tasks.sleep(forever)  // The wait sees a hang-up for itself, now that it has arrived.
+      return
+    }
+
+    unread.add(input)
+    input.clear()
+  }
 }
 
 fn has_hung_up(edit connection: listener.Connection) -> Bool {

@@ -1,5 +1,6 @@
 // Checks on real sockets that consumers which hang up, fall behind or crowd in do no harm.
 import exec
+import net
 import tasks
 import ./harness { Client, check, fill, record, with_server }
 
@@ -20,6 +21,78 @@ fn dead_consumer_takes_nothing(server: exec.Child) {
   for id in 0..2 {
     check(producer.ask("pop") == "completion {record(id)}", "nothing was lost")
   }
+}
+
+// Returns once the server has that many consumers waiting.
+fn expect_waiting(count: Int) {
+  var operator = Client()
+  for _ in 0..1000 {
+    if operator.ask("status").contains(" waiting={count} ") { return }
+    _ = tasks.sleep(10ms)
+  }
+
+  panic("failed: {count} consumers are waiting")
+}
+
+// This is far more than the systems' buffers hold, so TCP keeps a hang-up behind it.
+fn many_pops() -> Text { "pop\n".repeat(2_000_000) }
+
+fn hang_up_behind_many_pops_is_noticed(is_reset: Bool) {
+  var consumer = Client()
+  consumer.send(many_pops())
+  expect_waiting(1)
+  if is_reset { net.reset(consumer.socket) } else { Net.close(consumer.socket) }
+  expect_waiting(0)
+
+  fill(100)
+  var other = Client()
+  other.send("pop\n".repeat(100))
+  other.expect_records(100)
+}
+
+fn consumer_leaves_with_many_pops_unanswered() {
+  fill(20_000)
+  var consumer = Client()
+  consumer.send("pop\n".repeat(50_000))
+  consumer.expect_records(20_000)
+  consumer.send(many_pops())
+  Net.shutdown(consumer.socket)
+  check(consumer.socket.next() is none, "the connection ends")
+}
+
+// Its turn comes before the server has read the pops, or the hang-up behind them.
+fn waiting_consumer_that_just_died_takes_nothing(server: exec.Child) {
+  var producer = Client(), consumer = Client()
+  check(producer.ask("status").starts_with("used=0 "), "the producer is connected")
+  consumer.send("pop\n")
+  expect_waiting(1)
+
+  check(Exec.signal(server, :stop, false) is :done, "the signal is sent")
+  _ = tasks.sleep(100ms)
+  producer.send("submit {record(0)}\n")
+  consumer.send("pop\n".repeat(1000))
+  Net.shutdown(consumer.socket)
+  check(Exec.signal(server, :cont, false) is :done, "the signal is sent")
+
+  check(producer.receive() == "ok", "a submit")
+  check(consumer.socket.next() is none, "a consumer that has hung up is sent nothing")
+  check(producer.ask("pop") == "completion {record(0)}", "nothing was lost")
+}
+
+fn largest_backlog_is_answered() {
+  count = (1 << 20) / 8
+  var consumer = Client()
+  for _ in 0..3 {
+    consumer.send("pop\n" + "status \n".repeat(count))
+    expect_waiting(1)
+    _ = tasks.sleep(100ms)
+    fill(1)
+    consumer.expect_records(1)
+    for _ in 0..count { check(consumer.receive().starts_with("used=0 "), "a status") }
+  }
+
+  consumer.send("pop\n" + "status \n".repeat(2 * count))
+  check(consumer.receive() == "bye busy", "a larger one is refused")
 }
 
 fn waiting_consumers_leave_room_for_a_producer() {
@@ -87,6 +160,13 @@ fn goodbye_discards_no_completions() {
 
 fn main() {
   with_server(64, server => dead_consumer_takes_nothing(server))
+  with_server(64, server => waiting_consumer_that_just_died_takes_nothing(server))
+  for is_reset in [false, true] {
+    with_server(1 << 20, _ => hang_up_behind_many_pops_is_noticed(is_reset))
+  }
+
+  with_server(1 << 20, _ => consumer_leaves_with_many_pops_unanswered())
+  with_server(64, _ => largest_backlog_is_answered())
   with_server(1 << 20, _ => goodbye_discards_no_completions())
 
   few_files = exec.ResourceLimit { resource: :files, soft: 256, hard: 256 }

@@ -1,0 +1,46 @@
+// The requests that a consumer sends while it waits, which have to be read to find a hang-up behind
+// them. Pops at the front are only counted, so any number of them can be kept.
+
+// The most that's kept from the first request on that isn't a plain pop.
+pub const max_size = 1 << 20
+
+pub type Backlog {
+  pops: Int = 0,
+  bytes: List<u8> = [],  // the input behind those pops, from `start` on
+  start: Size = 0,
+} where start <= bytes.size
+
+pub fn Backlog.new() -> Backlog { Backlog {} }
+
+pub fn Backlog.is_empty(self) -> Bool { @pops == 0 and @rest().is_empty() }
+
+pub fn Backlog.is_too_large(self) -> Bool { @rest().size > max_size }
+
+pub fn Backlog.add(edit self, input: [u8]) {
+  // Dropping what's been read moves the rest, so wait until that's the smaller part.
+  if @start >= @rest().size {
+    done = replace(edit @start, 0)
+    @bytes.remove_range(0, done)
+  }
+
+  @bytes.extend(input)
+  while (@rest().strip_prefix("pop\n") else @rest().strip_prefix("pop\r\n")) is some(behind) {
+    @start = @bytes.size - behind.size
+    @pops += 1
+  }
+}
+
+// Removes the oldest whole line, and returns it without its LF or CR LF.
+pub fn Backlog.take_line(edit self) -> List<u8>? {
+  if @pops > 0 {
+    @pops -= 1
+    return copy "pop".bytes
+  }
+
+  text = @rest()[..try @rest().find('\n')]
+  line = copy (text.strip_suffix("\r") else text)
+  @start += text.size + 1
+  line
+}
+
+fn Backlog.rest(self) -> [u8] { @bytes[@start..] }

@@ -1,0 +1,42 @@
+type Piece = pop | pop_crlf | half_a_pop | status | cr | lf
+type Step = add(List<Piece>) | take_line
+
+table text_of(piece: Piece) -> Str {
+  :pop        => "pop\n"
+  :pop_crlf   => "pop\r\n"
+  :half_a_pop => "pop"
+  :status     => "status\n"
+  :cr         => "\r"
+  :lf         => "\n"
+}
+
+test "a backlog gives the same lines as the plain text that was added" (steps: List<Step>) {
+  var backlog = Backlog.new(), text = ""
+  for step in steps + List.filled(20, Step.take_line) {
+    match step {
+      :add(pieces) => {
+        input = pieces.map(piece => text_of(piece)).join("")
+        backlog.add(input)
+        text.add(input)
+      }
+      :take_line => {
+        (line, rest) = text.cut('\n')
+        expect backlog.take_line() == rest.map(_ => copy line.trim_suffix("\r").bytes)
+        if rest is some(behind) { text = copy behind }
+      }
+    }
+
+    expect backlog.is_empty() == text.is_empty()
+  }
+}
+
+test "a backlog doesn't keep the lines that were taken, even if it's never empty" {
+  var backlog = Backlog.new()
+  backlog.add("status\n")
+  for _ in 0..1000 {
+    backlog.add("status\n")
+    expect backlog.take_line() is not none
+  }
+
+  expect backlog.bytes.size < 100
+}
