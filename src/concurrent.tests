@@ -2,11 +2,11 @@
 // that it can watch the ring at every simulated step.
 import cli
 import concurrency_check { Call, Timing }
-import sim { always }
+import sim { always, set_max_delay }
 import tasks
-import server/scenarios { wait, write_bytes_until }
+import server/scenarios { close, wait, write_bytes_until }
 import ./main { Options }
-import ./model { Model }
+import ./model { RelayModel }
 import ./relay { Relay }
 import ./ring { Ring }
 
@@ -47,76 +47,123 @@ fn has_no_wrapped_entry(ring: Ring) -> Bool {
 
 // ## Clients
 
-type Action = submit_short | submit_long | pop | status
+type Action = submit_short | submit_long | pop | pop_or_hang_up | status
 type Script = List<Action> where it.size <= 6
 
+// What happens at one instant in the model. A pop is several of these, which share its id.
+type Event = submit(Text) | status | join(Int) | serve(Int) | lose(Int) | leave(Int)
+type Calls = List<Call<Event, Text>>
+
+// A request or a hang-up reaches the server within this time.
+const arrival_time = 40ms
+
+// Records the event as having happened at some point during `work`, which returns the reply.
+fn during(event: Event, work: concurrent fn() -> Text) -> Call<Event, Text> {
+  concurrency_check.call(event, Timing {}, _ => work())
+}
+
+fn ask(client: Str, line: Str, patience: Duration = 50s) -> Text {
+  write_bytes_until(client, "{line}\n", patience, reply => reply.contains("\n")).body
+}
+
+fn await_arrival() -> Text {
+  wait(arrival_time)
+  ""
+}
+
 // Each record is different, so one that's lost, repeated or out of order shows.
-fn request_line(action: Action, id: Int) -> Text {
+fn act(client: Str, action: Action, id: Int) -> Calls {
   match action {
-    :submit_short => "submit {id.hex(32)}"
-    :submit_long => "submit {id.hex(32)}{(id + 0xe000).hex(32)}"
-    :pop => "pop"
-    :status => "status"
+    :submit_short => submit(client, id.hex(32))
+    :submit_long => submit(client, id.hex(32) + (id + 0xe000).hex(32))
+    :pop => pop(client, id, 50s)
+    :pop_or_hang_up => pop_or_hang_up(client, id)
+    :status => [during(:status, () => ask(client, "status"))]
   }
 }
 
-fn ask(client: Str, line: Str) -> Call<Text, Text> {
-  concurrency_check.call("{line}", Timing { gaps: [0s, 0s, 1ms, 150ms] }, request => {
-    write_bytes_until(client, "{request}\n", 50s, reply => reply.contains("\n")).body
+fn submit(client: Str, record: Str) -> Calls {
+  [during(:submit(record), () => ask(client, "submit {record}"))]
+}
+
+// The pop has to join the line as it arrives, so that a later one can't be put ahead of it.
+fn pop(client: Str, id: Int, patience: Duration) -> Calls {
+  (joined, served) = tasks.all(
+    () => during(:join(id), await_arrival),
+    () => during(:serve(id), () => ask(client, "pop", patience)),
+  )
+
+  [joined, served]
+}
+
+fn pop_or_hang_up(client: Str, id: Int) -> Calls {
+  // A completion may be on its way as the consumer hangs up. None may follow once it has left.
+  maybe_lost = concurrency_check.call_or_unknown<Event, Text>(:lose(id), Timing {}, _ => none)
+  calls = pop(client, id, sim.one_of([50ms, 200ms, 500ms]))
+  if calls[1].result != "" { return calls }
+
+  left = during(:leave(id), () => {
+    close(client)
+    await_arrival()
   })
+
+  [maybe_lost, calls[0], left]
 }
 
-// The reply that a server with one client would give. A pop on an empty ring has none.
-fn fits(edit model: Model<Text>, call: Call<Text, Text>) -> Bool {
-  reply = call.result else return false
-  match call.request.words().list() {
-    ["submit", record] => {
-      reply == if model.submit(record, record.size / 2) { "ok\n" } else { "full\n" }
-    }
-    ["pop"] => model.pop() is some(record) and reply == "completion {record}\n"
-    else => {
-      offsets = "head={model.head} tail={model.tail()}"
-      reply.starts_with("used={model.used()} capacity={capacity} {offsets} waiting=")
-        and reply.ends_with(" oldest={model.oldest() else "none"}\n")
-    }
+// Applies an event, and returns whether the client's reply is the model's.
+fn fits(edit model: RelayModel, call: Call<Event, Text>) -> Bool {
+  match call.request {
+    :submit(record) => return call.result == model.submit(record)
+    :status => return call.result == model.status()
+    :serve(id) => return model.serve(id) is some(reply) and call.result == reply
+    :join(id) => model.line.push(id)
+    :lose(id) => _ = model.serve(id)
+    :leave(id) => model.leave(id)
   }
+
+  true
+}
+
+fn run_script(client: Int, script: Script) -> Calls {
+  var calls: Calls = []
+  for step, action in script {
+    wait(sim.one_of([0s, 0s, 1ms, 60ms, 150ms]))
+    calls.append(act("client-{client}", action, 10 * client + step))
+  }
+
+  calls
 }
 
 // Submits a completion whenever the other clients have gone quiet with a consumer still waiting.
-fn feed_waiting_consumers() -> List<Call<Text, Text>> {
-  var calls = List<Call<Text, Text>>()
+fn feed_waiting_consumers() -> Calls {
+  var calls: Calls = []
   loop {
-    wait(2s)
+    wait(5s)
     if Relay.status().waiting == 0 { return calls }
     expect Relay.ring.is_empty()  // Nobody is left waiting while there's a completion.
-    calls.push(ask("feeder", request_line(:submit_long, 100 + calls.size)))
+    calls.append(act("feeder", :submit_long, 100 + calls.size))
   }
 }
 
 fn expect_some_order_explains(scripts: [Script]) {
   with_watched_server(() => {
+    set_max_delay(2ms)  // A run of longer delays could add up to more than `arrival_time`.
     (client_calls, feeder_calls) = simulate(
       only: [],
       () => tasks.all(
-        () => tasks.map_index(
-          scripts.size,
-          client => List.filled_by(
-            scripts[client].size,
-            step => ask("client-{client}", request_line(scripts[client][step], 10 * client + step)),
-          ),
-        ),
+        () => tasks.map_index(scripts.size, client => run_script(client, scripts[client])),
         feed_waiting_consumers,
       ),
     )
 
     // Pop what's left, so that every accepted completion has to turn up.
-    var last_calls = List<Call<Text, Text>>()
-    while not Relay.ring.is_empty() { last_calls.push(ask("last", "pop")) }
-    last_calls.push(ask("last", "status"))
+    var last_calls: Calls = []
+    while not Relay.ring.is_empty() { last_calls.append(act("last", :pop, 200 + last_calls.size)) }
+    last_calls.append(act("last", :status, 0))
 
     calls = concurrency_check.merge(client_calls + [feeder_calls, last_calls])
-    expect calls.all(call => call.result is not none)
-    expect concurrency_check.find_violation(Model<Text> { capacity }, calls, fits) is none
+    expect calls.all(call => call.result is not none or call.request is :lose(_))
+    expect concurrency_check.find_violation(RelayModel(capacity), calls, fits) is none
   })
 }
 
@@ -126,6 +173,15 @@ test "two producers and two consumers at once match some sequential order" {
     [:submit_long, :submit_short, :submit_long, :submit_long],
     [:pop, :pop, :status, :pop],
     [:pop, :pop, :pop],
+  ])
+}
+
+test "consumers that come and go at once are served in the order they came" {
+  expect_some_order_explains([
+    [:pop, :pop, :pop],
+    [:pop_or_hang_up, :pop_or_hang_up, :pop],
+    [:pop, :pop_or_hang_up, :status, :pop],
+    [:status, :submit_short, :status, :submit_long, :submit_long, :status],
   ])
 }
 

@@ -1,6 +1,7 @@
 // These tests run the real main on a simulated network and clock.
 import tasks
 import server/scenarios { checkpoint, close, send_sigterm, start, wait, write_bytes }
+import ./model { RelayModel }
 
 // Starts the server, by default with a ring of four slots, and runs `scenario` against it.
 fn with_server(capacity: Int = 64, scenario: fn()) {
@@ -144,6 +145,52 @@ test "a consumer that hangs up while it waits takes nothing" with scenarios {
     })
 
     expect receive("b") == popped(short(1))
+  })
+}
+
+type Consumer = Int where 0 <= it < 4
+type Step = pop(Consumer) | hang_up(Consumer) | submit_short | submit_long
+type Steps = List<Step> where it.size <= 30
+
+// This waits much less than the second after which the line makes up for a missed wake.
+fn send_briefly(connection: Str, text: Str) -> Text {
+  write_bytes(connection, text, 10ms).bytes().utf8_lossy()
+}
+
+test "any pops, hang-ups and submits go as in a plain line, at once" (steps: Steps) with scenarios {
+  with_server(() => {
+    var model = RelayModel(64), unanswered = [0; 4]
+    for id, step in steps {
+      var received: List<Text> = ["", "", "", ""]
+      match step {
+        :pop(consumer) => {
+          received[consumer] = send_briefly("consumer-{consumer}", "pop\n")
+          if unanswered[consumer] == 0 { model.line.push(consumer) }
+          unanswered[consumer] += 1
+        }
+        :hang_up(consumer) => {
+          expect send_briefly("consumer-{consumer}", "") == ""
+          close("consumer-{consumer}")
+          model.leave(consumer)
+          unanswered[consumer] = 0
+        }
+        :submit_short | :submit_long => {
+          record = if step is :submit_short { short(id) } else { long(id) }
+          expect send_briefly("producer", "submit {record}\n") == model.submit(record)
+        }
+      }
+
+      var expected: List<Text> = ["", "", "", ""]
+      while model.line.first() is some(first) and model.serve(first) is some(reply) {
+        expected[first].add(reply)
+        unanswered[first] -= 1
+        if unanswered[first] > 0 { model.line.push(first) }  // Its next pop goes to the back.
+      }
+
+      for consumer, edit text in received { text.add(send_briefly("consumer-{consumer}", "")) }
+      expect received == expected
+      expect status() == model.status()
+    }
   })
 }
 

@@ -25,3 +25,28 @@ pub fn Model.pop(edit self) -> T? {
   @head = (@head + entry.bytes) % @capacity
   entry.record
 }
+
+// The ring of records in hex, and the consumers in line for it, first to last.
+pub data RelayModel { ring: Model<Text>, line: List<Int> = [] }
+
+pub fn RelayModel.new(capacity: Int) -> RelayModel { RelayModel { ring: Model<Text> { capacity } } }
+
+// Returns the reply.
+pub fn RelayModel.submit(edit self, record: Str) -> Text {
+  if @ring.submit(record, record.size / 2) { "ok\n" } else { "full\n" }
+}
+
+// Returns the consumer's reply, or none if it isn't first in line or the ring is empty.
+pub fn RelayModel.serve(edit self, consumer: Int) -> Text? {
+  if @line.first() != consumer { return none }
+  record = try @ring.pop()
+  _ = @line.remove(0)
+  "completion {record}\n"
+}
+
+pub fn RelayModel.leave(edit self, consumer: Int) { @line.retain(other => other != consumer) }
+
+pub fn RelayModel.status(self) -> Text {
+  "used={@ring.used()} capacity={@ring.capacity} head={@ring.head} tail={@ring.tail()} "
+    + "waiting={@line.size} oldest={@ring.oldest() else "none"}\n"
+}
