@@ -238,6 +238,18 @@ test "requests that arrive during a wait are answered in order, wherever it ends
   })
 }
 
+test "many submits behind a waiting pop keep their order" with scenarios {
+  count = 4000
+  requests = List.filled_by(count, id => "submit {short(id)}\n").join("")
+  with_server(capacity: 16 * count, () => {
+    expect send("a", "pop\n") == ""
+    for piece in requests.bytes.chunks(70_001) { expect write_bytes("a", piece, 1s).bytes() == "" }
+    expect submit(long(1)) == "ok\n"
+    expect receive("a") == popped(long(1)) + "ok\n".repeat(count)
+    expect send("b", "pop\n".repeat(count)) == popped_up_to(count)
+  })
+}
+
 test "a waiting consumer may send 1 MiB of requests besides its pops" with scenarios {
   with_server(() => {
     expect send("a", "pop\n".repeat(300_000)) == ""
