@@ -17,6 +17,7 @@ pub type State {
   consumers: waiters.Waiters = waiters.Waiters.new(),
   seated: Set<tasks.UnitId> = Set(),  // the connections that consumers hold, waiting or not
 }
+  claim every method { @ring.capacity() == old @ring.capacity() }
 
 // A consumer's share of the connections. It's given back however the connection ends.
 pub unique type Seat { holder: tasks.UnitId } cleanup Relay.free_seat(holder)
@@ -31,12 +32,23 @@ pub data Status {
   oldest: Completion?,
 }
 
-pub fn new(capacity: Capacity) -> State { State { ring: Ring.new(capacity) } }
+pub fn new(capacity: Capacity) -> State {
+  claim result.ring.capacity() == capacity and result.ring.pending().size == 0
+
+  State { ring: Ring.new(capacity) }
+}
 
 // Returns false if the ring has no room.
 pub fn State.submit(edit self, completion: Completion) -> Bool {
   claim @ring.pending()
     == if result { old @ring.pending() + [completion] } else { old @ring.pending() }
+
+  // It's refused exactly when there's no room, and then the ring is as it was.
+  claim result == (old @ring).has_room_for(completion)
+  claim result or identical(@ring, old @ring)
+
+  // No producer is turned away while there's room for any record and its padding.
+  claim if old @ring.used_bytes() + 48 <= old @ring.capacity() { result }
 
   // Nobody sleeps through a new completion.
   claim if result { has_woken_a_consumer() }
@@ -67,6 +79,9 @@ pub fn State.pop(edit self, consumer: tasks.UnitId) -> Completion? {
 
 pub fn State.status(self) -> Status {
   claim result.oldest == @ring.pending().first()
+  claim result.used == @ring.used_bytes() and result.capacity == @ring.capacity()
+  claim result.head == @ring.head() and result.tail == @ring.tail()
+  claim any waiters.Waiters.count(_) returned count { result.waiting == count }
   claim result.used <= result.capacity
   claim result.head % 16 == 0 and result.head < result.capacity
   claim result.tail % 16 == 0 and result.tail < result.capacity

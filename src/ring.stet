@@ -56,6 +56,17 @@ spec fn distance_to(index: Int, head: Int, slot_count: Int) -> Int {
 // The completions in the ring, oldest first.
 pub spec fn Ring.pending(self) -> [Completion] { completions_in(@slots, @head_slot, @used_slots) }
 
+// The bytes that a completion takes if it arrives at `offset`, with any padding in front of it.
+pub spec fn Ring.space_at(self, offset: Int, completion: Completion) -> Int {
+  size = if completion is :short(_) { 16 } else { 32 }
+  space_to_end = @capacity() - offset
+  if size > space_to_end { space_to_end + size } else { size }
+}
+
+pub spec fn Ring.has_room_for(self, completion: Completion) -> Bool {
+  @used_bytes() + @space_at(@tail(), completion) <= @capacity()
+}
+
 pub fn Ring.new(capacity: Capacity) -> Ring {
   claim result.capacity() == capacity and result.used_bytes() == 0
   claim result.pending().size == 0
@@ -78,10 +89,8 @@ pub fn Ring.push(edit self, completion: Completion) -> Bool {
   claim @pending() == if result { old @pending() + [completion] } else { old @pending() }
 
   // It's refused exactly when it doesn't fit, along with the padding that it would need.
-  spec size = if completion is :short(_) { 16 } else { 32 }
-  spec space_to_end = old @capacity() - old @tail()
-  spec needed = if size > space_to_end { space_to_end + size } else { size }
-  claim result == (old @used_bytes() + needed <= old @capacity())
+  spec needed = (old self).space_at(old @tail(), completion)
+  claim result == (old self).has_room_for(completion)
   claim if result { @used_bytes() == old @used_bytes() + needed } else { identical(self, old self) }
   claim @capacity() == old @capacity() and @head() == old @head()
 
@@ -151,6 +160,13 @@ pub fn Ring.pop(edit self) -> Completion? {
   claim result == (old @pending()).first()
   claim old @pending() == if result is some(popped) { [popped] + @pending() } else { @pending() }
   claim @capacity() == old @capacity() and @tail() == old @tail()
+
+  // It gives back all the space that the completion took.
+  claim if result is some(popped) {
+    @used_bytes() == old @used_bytes() - @space_at(old @head(), popped)
+  } else {
+    identical(self, old self)
+  }
 
   spec before = self
   completion = try @oldest()
