@@ -8,6 +8,24 @@ pub const max_line_size = 256
 pub type Request = submit(Completion) | pop | status
 
 pub fn parse_request(line: [u8]) -> Request? {
+  // A line is a request only if it has exactly these words.
+  spec words = line.word_list()
+  claim if result is some(:submit(completion)) {
+    words.size == 2
+      and words[0] == "submit"
+      and codec.hex_decoded(words[1]) == completion.to_bytes()
+  }
+
+  claim if result is some(:pop) { words.size == 1 and words[0] == "pop" }
+  claim if result is some(:status) { words.size == 1 and words[0] == "status" }
+
+  // No well-formed request is refused.
+  claim if line == "pop" { result is some(:pop) }
+  claim if line == "status" { result is some(:status) }
+  claim if line.starts_with("submit ") and is_record(line[7..]) {
+    result is some(:submit(completion)) and codec.hex_decoded(line[7..]) == completion.to_bytes()
+  }
+
   match (try line.utf8()).words().list() {
     ["submit", digits] => :submit(try Completion.from_bytes(try codec.from_hex(digits)))
     ["pop"] => :pop
@@ -16,7 +34,11 @@ pub fn parse_request(line: [u8]) -> Request? {
   }
 }
 
-pub fn completion_line(completion: Completion) -> Text { "completion {to_hex(completion)}\n" }
+pub fn completion_line(completion: Completion) -> Text {
+  claim result.bytes == "completion ".bytes + codec.hex_of(completion.to_bytes()) + "\n".bytes
+
+  "completion {to_hex(completion)}\n"
+}
 
 pub fn status_line(status: Status) -> Text {
   Status { used, capacity, head, tail, waiting, oldest } = status
@@ -25,3 +47,54 @@ pub fn status_line(status: Status) -> Text {
 }
 
 fn to_hex(completion: Completion) -> Text { codec.hex(completion.to_bytes()) }
+
+// ## For the claims
+
+spec fn is_record(digits: [u8]) -> Bool {
+  (digits.size == 32 or digits.size == 64)
+    and every digit in digits { digit is '0'..='9' | 'a'..='f' | 'A'..='F' }
+}
+
+// Every record is accepted, and a consumer is sent the same digits, in lower case.
+pub proof fn record_comes_back(digits: [u8]) {
+  require is_record(digits)
+  claim parse_request("submit ".bytes + digits) is some(:submit(completion))
+    and completion_line(completion).bytes
+      == "completion ".bytes + digits.map(digit => digit.lower_ascii()) + "\n".bytes
+
+  if codec.hex_decoded(digits) is some(bytes) { encodes_back(digits, bytes) }
+}
+
+// Encoding undoes decoding, apart from the case of the letters.
+proof fn encodes_back(digits: [u8], bytes: [u8]) {
+  require codec.hex_decoded(digits) == some(bytes)
+  claim codec.hex_of(bytes).bytes == digits.map(digit => digit.lower_ascii())
+
+  codec.hex_digits_match_bytes(bytes)
+  spec encoded = codec.hex_of(bytes).bytes
+  prove every index in 0..digits.size { encoded[index] == digits[index].lower_ascii() } by {
+    same_digit(encoded, digits, bytes, index)
+  }
+}
+
+// Two texts that decode to the same bytes differ only in case.
+proof fn same_digit(a: [u8], b: [u8], bytes: [u8], index: Int) {
+  require codec.hex_decoded(a) == some(bytes), codec.hex_decoded(b) == some(bytes)
+  require a.size == b.size, 0 <= index < a.size
+  claim a[index].lower_ascii() == b[index].lower_ascii()
+
+  first_pair(a, bytes)
+  first_pair(b, bytes)
+  if index >= 2 { same_digit(a[2..], b[2..], bytes[1..], index - 2) }
+}
+
+proof fn first_pair(digits: [u8], bytes: [u8]) {
+  require codec.hex_decoded(digits) == some(bytes), digits.size >= 2
+  claim bytes.size > 0 and bytes[0] == 16 * digit_value(digits[0]) + digit_value(digits[1])
+  claim codec.hex_decoded(digits[2..]) == some(bytes[1..])
+  claim codec.is_hex(digits)
+}
+
+spec fn digit_value(digit: u8) -> Int {
+  if digit <= '9' { digit - '0' } else { digit.lower_ascii() - 'a' + 10 }
+}
