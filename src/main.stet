@@ -7,6 +7,10 @@ import ./relay { Relay }
 import ./ring { Capacity }
 import ./talk
 
+// These two functions, whose claims cover the replies, are the only way in and out of the ring.
+claim never uses Relay.submit except [talk.submit]
+claim never uses Relay.pop except [talk.pop]
+
 pub data Options is cli.Cli {
   listen: net.Address,             // where clients connect, as HOST:PORT
   capacity: Capacity = 1_048_576,  // the ring's size in bytes

@@ -36,6 +36,14 @@ pub fn handle_connection(edit connection: listener.Connection, max_seats: Int) {
 }
 
 fn answer_requests(edit connection: listener.Connection, edit client: Client, max_seats: Int) {
+  // The ring changes only as the latest line asked.
+  claim before protocol.parse_request(line) { last next_line returned text and line == text }
+  claim before submit(_, completion) {
+    last protocol.parse_request returned request and request == :submit(completion)
+  }
+
+  claim before pop(_, _) { last protocol.parse_request returned some(:pop) }
+
   loop {
     connection.mark_idle()
     line = next_line(edit connection, edit client.backlog)
@@ -78,6 +86,14 @@ fn become_consumer(edit connection: listener.Connection, max_seats: Int) -> Seat
 }
 
 fn submit(edit connection: listener.Connection, completion: Completion) {
+  // This completion is offered to the ring once, and the reply says whether it was taken.
+  claim before Relay.submit(offered) { offered == completion and Relay.submit never called }
+  claim before listener.Connection.send(_, reply) {
+    last Relay.submit returned is_accepted and reply == if is_accepted { "ok\n" } else { "full\n" }
+  }
+
+  claim if succeeds { listener.Connection.send.calls.size == 1 }
+
   // The ring is about to be lost, so the producer had better keep this one.
   if listener.is_stopping() { fail listener.EndReason.draining }
 
@@ -86,6 +102,20 @@ fn submit(edit connection: listener.Connection, completion: Completion) {
 
 // Sends the next completion, as soon as there's one for this consumer.
 fn pop(edit connection: listener.Connection, edit unread: Backlog) {
+  // It takes one completion at most, and only after it has looked for a hang-up.
+  claim before Relay.pop(_) { last has_hung_up returned false }
+  claim before Relay.pop(_) { not (Relay.pop returned some(_)) }
+
+  // It sends only what it took, and never ends without trying to send that.
+  claim before listener.Connection.send(_, line) {
+    any Relay.pop(_) returned popped {
+      popped is some(completion) and line == protocol.completion_line(completion)
+    }
+  }
+
+  claim after Relay.pop(_) returned some(_) { listener.Connection.send called }
+  claim if succeeds { listener.Connection.send.calls.size == 1 }
+
   connection.flush()
 
   // The line only notices a hang-up by a consumer that has to wait. Without this, the requests that
