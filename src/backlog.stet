@@ -14,7 +14,10 @@ pub fn Backlog.new() -> Backlog { Backlog {} }
 
 pub fn Backlog.is_empty(self) -> Bool { @pops == 0 and @rest().is_empty() }
 
-pub fn Backlog.is_too_large(self) -> Bool { @rest().size > max_size }
+// The bytes that it keeps, which leaves out the pops that it has counted.
+pub fn Backlog.size(self) -> Size { @rest().size }
+
+pub fn Backlog.is_too_large(self) -> Bool { @size() > max_size }
 
 pub fn Backlog.add(edit self, input: [u8]) {
   // Dropping what's been read moves the rest, so wait until that's the smaller part.

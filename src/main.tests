@@ -69,7 +69,19 @@ test "a line may be 256 bytes and no more, not counting its ending" with scenari
     cut = each(1, size, size + 1, line.size)
     expect send("b", "pop\n" + line[..cut]) == ""
     expect submit(short(1)) == "ok\n"
-    expect receive("b") + send("b", line[cut..]) == popped(short(1)) + expected
+    early = write_bytes("b", "", 1s)
+    late = if early.is_closed() { "" } else { send("b", line[cut..]) }
+    expect early.bytes().utf8_lossy() + late == popped(short(1)) + expected
+  })
+}
+
+test "a line that's too long is refused before it ends, even behind a wait" with scenarios {
+  line = "x".repeat(each(258, 100_000))
+  with_server(() => {
+    expect send("a", line) == "bye bad-request\n"
+    expect send("b", "pop\n" + line) == ""
+    expect submit(short(1)) == "ok\n"
+    expect receive("b") == popped(short(1)) + "bye bad-request\n"
   })
 }
 

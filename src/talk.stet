@@ -73,7 +73,9 @@ fn next_line(edit connection: listener.Connection, edit unread: Backlog) -> List
     }
 
     // The wait ended partway through a line.
-    unread.add(connection.read_until('\n', protocol.max_line_size + "\r".size) + ['\n'])
+    room = protocol.max_line_size + "\r".size - unread.size()
+    if room < 0 { fail listener.EndReason.too_long }
+    unread.add(connection.read_until('\n', room) + ['\n'])
   }
 }
 
@@ -174,8 +176,7 @@ fn has_hung_up(edit connection: listener.Connection) -> Bool {
 }
 
 // Waits until the consumer's system has all that it was sent. If the socket were closed sooner, one
-// more request would reset the connection, and discard the completions that were still on this
-// side.
+// more request would reset the connection, and discard the completions that hadn't left yet.
 fn wait_for_delivery(socket: net.ConnId) {
   tasks.cancel_when(
     () => {
