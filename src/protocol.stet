@@ -83,18 +83,5 @@ proof fn same_digit(a: [u8], b: [u8], bytes: [u8], index: Int) {
   require a.size == b.size, 0 <= index < a.size
   claim a[index].lower_ascii() == b[index].lower_ascii()
 
-  first_pair(a, bytes)
-  first_pair(b, bytes)
   if index >= 2 { same_digit(a[2..], b[2..], bytes[1..], index - 2) }
-}
-
-proof fn first_pair(digits: [u8], bytes: [u8]) {
-  require codec.hex_decoded(digits) == some(bytes), digits.size >= 2
-  claim bytes.size > 0 and bytes[0] == 16 * digit_value(digits[0]) + digit_value(digits[1])
-  claim codec.hex_decoded(digits[2..]) == some(bytes[1..])
-  claim codec.is_hex(digits)
-}
-
-spec fn digit_value(digit: u8) -> Int {
-  if digit <= '9' { digit - '0' } else { digit.lower_ascii() - 'a' + 10 }
 }

@@ -182,12 +182,12 @@ pub fn Ring.pop(edit self) -> Completion? {
   @head_slot = slot_after(@head_slot, freed_slots, @slots.size)
   @used_slots -= freed_slots
   proof split_completions(before.slots, before.head_slot, freed_slots, @used_slots)
+
+  // The slots behind the freed ones hold what they did before.
   proof same_completions(before.slots, @slots, @head_slot, @used_slots)
 
   // The freed slots, three at most, held just this completion.
-  prove completions_in(before.slots, before.head_slot, freed_slots) == [completion] by {
-    unfold completions_in(before.slots, before.head_slot, freed_slots) 4
-  }
+  prove completions_in(before.slots, before.head_slot, freed_slots) == [completion]
 
   completion
 }
