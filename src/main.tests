@@ -225,6 +225,20 @@ test "a consumer that stops reading loses nothing, however long it pauses" with 
   })
 }
 
+test "only a client that has popped may stop reading for good" with scenarios {
+  has_popped = each(false, true)
+  with_server(() => {
+    expect submit(short(1)) == "ok\n"
+    if has_popped { expect send("a", "pop\n") == popped(short(1)) }
+
+    // This is too short a time to read any of the replies.
+    early = write_bytes("a", "status\n".repeat(4000), 0s).bytes()
+    wait(2m)
+    replies = (early + write_bytes("a", "", 1s).bytes()).utf8_lossy()
+    expect (replies.count("used=") == 4000) == has_popped
+  })
+}
+
 test "a hang-up is noticed behind many unread requests" with scenarios {
   requests = each("pop\n", "pop\r\n", "pop\nstatus\n").repeat(50_000)
   with_server(() => {
