@@ -5,6 +5,9 @@
   when it leaves the ring for a consumer's connection. If that consumer dies before it reads the
   reply, the completion is gone. Acknowledgments would save it, but only by popping it a second
   time and out of order, which the spec forbids.
+- **Should a consumer that stops reading ever be cut off?** Here it never is, because that would
+  lose the completions on their way to it. Until it reads or dies, it keeps those, which can be as
+  many as the systems' buffers hold, and it keeps one of the consumers' connections.
 - **Must the ring outlast the server?** The spec doesn't mention a disk, so the ring is in memory,
   and what it holds is lost when the server stops.
 - **What happens when the ring is full?** The completion is refused at once and doesn't count as
