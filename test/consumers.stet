@@ -158,6 +158,30 @@ fn goodbye_discards_no_completions() {
   check(consumer.receive() == "bye bad-request", "the goodbye comes last")
 }
 
+// A pool of consumers starts up, and its connections are all there before the server takes any.
+fn burst_of_new_consumers_keeps_its_order(server: exec.Child, has_to_wait: Bool) {
+  count = 100
+  if not has_to_wait { fill(count) }
+
+  check(Exec.signal(server, :stop, false) is :done, "the signal is sent")
+  var consumers = List<Client>()
+  for _ in 0..count {
+    var consumer = Client()
+    consumer.send("pop\n")
+    consumers.push(consumer)
+  }
+
+  check(Exec.signal(server, :cont, false) is :done, "the signal is sent")
+  if has_to_wait {
+    expect_waiting(count)
+    fill(count)
+  }
+
+  for id, edit consumer in consumers {
+    check(consumer.receive() == "completion {record(id)}", "the first to come is served first")
+  }
+}
+
 fn main() {
   with_server(64, server => dead_consumer_takes_nothing(server))
   with_server(64, server => waiting_consumer_that_just_died_takes_nothing(server))
@@ -168,6 +192,10 @@ fn main() {
   with_server(1 << 20, _ => consumer_leaves_with_many_pops_unanswered())
   with_server(64, _ => largest_backlog_is_answered())
   with_server(1 << 20, _ => goodbye_discards_no_completions())
+
+  for has_to_wait in [true, false] {
+    with_server(1 << 20, server => burst_of_new_consumers_keeps_its_order(server, has_to_wait))
+  }
 
   few_files = exec.ResourceLimit { resource: :files, soft: 256, hard: 256 }
   with_server(64, limits: [few_files], _ => waiting_consumers_leave_room_for_a_producer())
