@@ -11,6 +11,7 @@ import ./relay { Relay, Seat }
 pub const options: listener.Options = listener.Options {
   files_per_connection: 0,
   shutdown_timeout: 4s,
+  queues_new_callers: false,  // That queue would let a burst of consumers in out of order.
   limits: tasks.Limits { cpu: :per_slice(10s), memory: 8 * backlog.max_size },
 }
 
