@@ -2,7 +2,7 @@
 import exec
 import net
 import tasks
-import ./harness { Client, check, fill, record, with_server }
+import ./harness { Client, check, expect_waiting, fill, record, with_server }
 
 fn dead_consumer_takes_nothing(server: exec.Child) {
   var producer = Client()
@@ -21,17 +21,6 @@ fn dead_consumer_takes_nothing(server: exec.Child) {
   for id in 0..2 {
     check(producer.ask("pop") == "completion {record(id)}", "nothing was lost")
   }
-}
-
-// Returns once the server has that many consumers waiting.
-fn expect_waiting(count: Int) {
-  var operator = Client()
-  for _ in 0..1000 {
-    if operator.ask("status").contains(" waiting={count} ") { return }
-    _ = tasks.sleep(10ms)
-  }
-
-  panic("failed: {count} consumers are waiting")
 }
 
 // This is far more than the systems' buffers hold, so TCP keeps a hang-up behind it.

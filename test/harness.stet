@@ -3,6 +3,7 @@
 import exec
 import net
 import settings
+import tasks
 import server/listener
 
 pub fn check(holds: Bool, what: Str) {
@@ -13,6 +14,7 @@ pub fn check(holds: Bool, what: Str) {
 pub fn with_server<E>(
   capacity: Int,
   limits: List<exec.ResourceLimit> = [],
+  memory: Int? = none,  // the server's memory limit, in bytes
   work: fn(exec.Child) fails E,
 ) {
   program = Env.get("PROGRAM") else panic("PROGRAM isn't set")
@@ -21,6 +23,11 @@ pub fn with_server<E>(
     output: :pipe,
     error: :inherit,
     limits,
+    env: if memory is some(bytes) {
+      [exec.Variable { name: "STET_MEMORY", value: "{bytes}" }]
+    } else {
+      []
+    },
   }) else panic("the server didn't start")
 
   check(Exec.stream(server, :output)?.next() is not none, "the server starts")
@@ -69,4 +76,15 @@ pub fn Client.expect_records(edit self, count: Int) {
   for id in 0..count {
     check(@receive() == "completion {record(id)}", "nothing was lost")
   }
+}
+
+// Returns once the server has that many consumers waiting.
+pub fn expect_waiting(count: Int) {
+  var operator = Client()
+  for _ in 0..1000 {
+    if operator.ask("status").contains(" waiting={count} ") { return }
+    _ = tasks.sleep(10ms)
+  }
+
+  panic("failed: {count} consumers are waiting")
 }
