@@ -9,6 +9,8 @@ pub type Backlog {
   bytes: List<u8> = [],  // the input behind those pops, from `start` on
   start: Size = 0,
 } where start <= bytes.size
+  // It never keeps more of the input that's been dealt with than of the input that's left.
+  claim @start <= @bytes.size - @start
 
 pub fn Backlog.new() -> Backlog { Backlog {} }
 
