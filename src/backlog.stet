@@ -22,15 +22,9 @@ pub fn Backlog.size(self) -> Size { @rest().size }
 pub fn Backlog.is_too_large(self) -> Bool { @size() > max_size }
 
 pub fn Backlog.add(edit self, input: [u8]) {
-  // Dropping what's been read moves the rest, so wait until that's the smaller part.
-  if @start >= @rest().size {
-    done = replace(edit @start, 0)
-    @bytes.remove_range(0, done)
-  }
-
   @bytes.extend(input)
   while (@rest().strip_prefix("pop\n") else @rest().strip_prefix("pop\r\n")) is some(behind) {
-    @start = @bytes.size - behind.size
+    @drop_front(@size() - behind.size)
     @pops += 1
   }
 }
@@ -44,8 +38,21 @@ pub fn Backlog.take_line(edit self) -> List<u8>? {
 
   text = @rest()[..try @rest().find('\n')]
   line = copy (text.strip_suffix("\r") else text)
-  @start += text.size + 1
+  @drop_front(text.size + 1)
   line
+}
+
+fn Backlog.drop_front(edit self, count: Size) {
+  require count <= @size()
+
+  // Freeing what's been dropped copies the rest, so wait until that's the smaller part.
+  end = @start + count
+  if end <= @bytes.size - end {
+    @start = end
+  } else {
+    @start = 0
+    @bytes = copy @bytes[end..]
+  }
 }
 
 fn Backlog.rest(self) -> [u8] { @bytes[@start..] }
