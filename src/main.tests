@@ -286,6 +286,14 @@ test "a waiting consumer may send 1 MiB of requests besides its pops" with scena
   })
 }
 
+test "pops with spaces around them don't count against that limit" with scenarios {
+  with_server(() => {
+    expect send("a", ("pop".pad_end(256) + "\n").repeat(5000)) == ""
+    expect submit(short(1)) == "ok\n"
+    expect receive("a") == popped(short(1))
+  })
+}
+
 // ## The operator
 
 fn status() -> Text { send("operator", "status\n") }
