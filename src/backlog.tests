@@ -1,3 +1,5 @@
+import ./protocol
+
 type Piece = pop | pop_crlf | half_a_pop | status | cr | lf
 type Step = add(List<Piece>) | take_line
 
@@ -39,4 +41,32 @@ test "a backlog doesn't keep the lines that were taken, even if it's never empty
   }
 
   expect backlog.bytes.size < 100
+}
+
+type Blank = space | tab | cr | many_spaces
+type Word = pop | status | half_a_pop
+
+table blank_text(blank: Blank) -> Text {
+  :space       => " "
+  :tab         => "\t"
+  :cr          => "\r"
+  :many_spaces => " ".repeat(252)
+}
+
+type Blanks = List<Blank> where it.size <= 3
+
+test "a line takes no room exactly when the server would take it for a pop" (
+  before: Blanks,
+  word: Word,
+  after: Blanks,
+) {
+  line = before.map(blank => blank_text(blank)).join("")
+    + (if word is :half_a_pop { "po" } else { word.name })
+    + after.map(blank => blank_text(blank)).join("")
+  request = line.trim_suffix("\r")
+  is_pop = request.size <= 256 and protocol.parse_request(request) is some(:pop)
+
+  var backlog = Backlog.new()
+  backlog.add(line + "\n")
+  expect (backlog.size() == 0) == is_pop
 }
