@@ -1,7 +1,8 @@
 // The requests that a consumer sends while it waits, which have to be read to find a hang-up behind
 // them. Pops at the front are only counted, so any number of them can be kept.
+import ./protocol
 
-// The most that's kept from the first request on that isn't a plain pop.
+// The most that's kept from the first request on that isn't a pop.
 pub const max_size = 1 << 20
 
 pub type Backlog {
@@ -23,8 +24,8 @@ pub fn Backlog.is_too_large(self) -> Bool { @size() > max_size }
 
 pub fn Backlog.add(edit self, input: [u8]) {
   @bytes.extend(input)
-  while (@rest().strip_prefix("pop\n") else @rest().strip_prefix("pop\r\n")) is some(behind) {
-    @drop_front(@size() - behind.size)
+  while size_of_leading_pop(@rest()) is some(size) {
+    @drop_front(size)
     @pops += 1
   }
 }
@@ -37,7 +38,7 @@ pub fn Backlog.take_line(edit self) -> List<u8>? {
   }
 
   text = @rest()[..try @rest().find('\n')]
-  line = copy (text.strip_suffix("\r") else text)
+  line = copy without_cr(text)
   @drop_front(text.size + 1)
   line
 }
@@ -56,3 +57,13 @@ fn Backlog.drop_front(edit self, count: Size) {
 }
 
 fn Backlog.rest(self) -> [u8] { @bytes[@start..] }
+
+// Returns the size of the first line with its ending, if it's whole and is a pop.
+fn size_of_leading_pop(input: [u8]) -> Size? {
+  end = try input.first_items(protocol.max_line_size + "\r\n".size).find('\n')
+  line = without_cr(input[..end])
+  is_pop = line.size <= protocol.max_line_size and protocol.parse_request(line) is some(:pop)
+  if is_pop { end + 1 } else { none }
+}
+
+fn without_cr(text: [u8]) -> [u8] { text.strip_suffix("\r") else text }

@@ -1,5 +1,3 @@
-import ./protocol
-
 type Piece = pop | pop_crlf | half_a_pop | status | cr | lf
 type Step = add(List<Piece>) | take_line
 
@@ -10,6 +8,11 @@ table text_of(piece: Piece) -> Str {
   :status     => "status\n"
   :cr         => "\r"
   :lf         => "\n"
+}
+
+// A pop that was only counted comes back without the blanks that were around it.
+fn plainly(line: [u8]) -> List<u8> {
+  copy (if line.trim() == "pop" { line.trim() } else { line })
 }
 
 test "a backlog gives the same lines as the plain text that was added" (steps: List<Step>) {
@@ -23,7 +26,8 @@ test "a backlog gives the same lines as the plain text that was added" (steps: L
       }
       :take_line => {
         (line, rest) = text.cut('\n')
-        expect backlog.take_line() == rest.map(_ => copy line.trim_suffix("\r").bytes)
+        expect backlog.take_line().map(taken => plainly(taken))
+          == rest.map(_ => plainly(line.trim_suffix("\r")))
         if rest is some(behind) { text = copy behind }
       }
     }

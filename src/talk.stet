@@ -38,12 +38,13 @@ pub fn handle_connection(edit connection: listener.Connection, max_seats: Int) {
 
 fn answer_requests(edit connection: listener.Connection, edit client: Client, max_seats: Int) {
   // The ring changes only as the latest line asked.
-  claim before protocol.parse_request(line) { last next_line returned text and line == text }
   claim before submit(_, completion) {
-    last protocol.parse_request returned request and request == :submit(completion)
+    last next_line returned line and protocol.parse_request(line) == :submit(completion)
   }
 
-  claim before pop(_, _) { last protocol.parse_request returned some(:pop) }
+  claim before pop(_, _) {
+    last next_line returned line and protocol.parse_request(line) == :pop
+  }
 
   loop {
     connection.mark_idle()
