@@ -10,27 +10,40 @@ pub fn check(holds: Bool, what: Str) {
   if not holds { panic("failed: {what}") }
 }
 
-// Runs `work` against a new server, which then has to stop cleanly.
-pub fn with_server<E>(
+// `memory` is the server's memory limit, in bytes.
+pub fn start_server(
   capacity: Int,
   limits: List<exec.ResourceLimit> = [],
-  memory: Int? = none,  // the server's memory limit, in bytes
-  work: fn(exec.Child) fails E,
-) {
+  memory: Int? = none,
+) -> exec.Child {
   program = Env.get("PROGRAM") else panic("PROGRAM isn't set")
   arguments = ["--listen", "127.0.0.1:{server_port().number()}", "--capacity", "{capacity}"]
+  var env = List<exec.Variable>()
+  if memory is some(bytes) {
+    env.push(exec.Variable { name: "STET_MEMORY", value: "{bytes}" })
+  }
+
   :started(server) = exec.start(exec.any_program(program, arguments), exec.Start {
     output: :pipe,
     error: :inherit,
     limits,
-    env: if memory is some(bytes) {
-      [exec.Variable { name: "STET_MEMORY", value: "{bytes}" }]
-    } else {
-      []
-    },
+    env,
   }) else panic("the server didn't start")
 
-  check(Exec.stream(server, :output)?.next() is not none, "the server starts")
+  server
+}
+
+pub fn is_listening(server: exec.Child) -> Bool { Exec.stream(server, :output)?.next() is not none }
+
+// Runs `work` against a new server, which then has to stop cleanly.
+pub fn with_server<E>(
+  capacity: Int,
+  limits: List<exec.ResourceLimit> = [],
+  memory: Int? = none,
+  work: fn(exec.Child) fails E,
+) {
+  server = start_server(capacity, limits, memory)
+  check(is_listening(server), "the server starts")
   work(server)
   check(exec.stop(server, :term, 10s) is :exited(0), "the server stops cleanly")
 }

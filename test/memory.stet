@@ -1,6 +1,9 @@
 // Checks that clients who keep to the protocol can't run the built server out of memory.
+import exec
 import tasks
-import ./harness { Client, check, expect_waiting, fill, with_server }
+import ./harness {
+  Client, check, expect_waiting, fill, is_listening, record, start_server, with_server,
+}
 
 // That many lines of this make 1 MiB, which is the most that may follow a waiting pop.
 const largest_backlog = 4096
@@ -22,6 +25,61 @@ fn answered_requests_take_no_memory() {
   }
 }
 
+// Returns as many consumers as the server will have. Each has been served once.
+fn all_consumers() -> List<Client> {
+  var consumers = List<Client>(), producer = Client()
+  loop {
+    check(producer.ask("submit {record(0)}") == "ok", "a producer is served")
+    var consumer = Client()
+    reply = consumer.ask("pop")
+    if reply == "bye busy" { break }
+    check(reply == "completion {record(0)}", "a consumer is served or refused")
+    consumers.push(consumer)
+  }
+
+  check(consumers.size > 0, "there's room for a consumer")
+  check(consumers[0].ask("pop") == "completion {record(0)}", "the refused consumer took nothing")
+  consumers
+}
+
+fn consumers_leave_room_for_a_producer() {
+  var consumers = all_consumers()
+  for edit consumer in consumers { consumer.send("pop\n") }
+  expect_waiting(consumers.size)
+  fill(1)
+}
+
+// Each consumer has completions on their way to it when it sends its backlog.
+fn backlogs_lose_no_completions() {
+  count = 3000
+  var consumers = List<Client>(), operator = Client()
+  for _ in 0..40 {
+    fill(count)
+    var consumer = Client()
+    consumer.send("pop\n".repeat(count))
+    while not operator.ask("status").starts_with("used=0 ") { _ = tasks.sleep(1ms) }
+    consumers.push(consumer)
+  }
+
+  for edit consumer in consumers {
+    consumer.send("pop\n" + long_status().repeat(largest_backlog))
+  }
+
+  _ = tasks.sleep(500ms)
+  for edit consumer in consumers { consumer.expect_records(count) }
+}
+
+fn ring_that_leaves_no_room_is_a_bad_option(capacity: Int, memory: Int) {
+  server = start_server(capacity, memory: memory)
+  check(not is_listening(server), "a server that couldn't answer doesn't listen")
+  check(Exec.wait(server) is :exited(2), "it exits as for any bad option")
+}
+
 fn main() {
   with_server(64, memory: 48 << 20, _ => answered_requests_take_no_memory())
+  with_server(32 << 20, memory: 48 << 20, _ => consumers_leave_room_for_a_producer())
+  with_server(1 << 20, memory: 48 << 20, _ => backlogs_lose_no_completions())
+  for capacity in [44 << 20, 1 << 30] {
+    ring_that_leaves_no_room_is_a_bad_option(capacity, 48 << 20)
+  }
 }
