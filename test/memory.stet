@@ -1,5 +1,6 @@
 // Checks that clients who keep to the protocol can't run the built server out of memory.
 import exec
+import net
 import tasks
 import ./harness {
   Client, check, expect_waiting, fill, is_listening, record, start_server, with_server,
@@ -75,11 +76,67 @@ fn ring_that_leaves_no_room_is_a_bad_option(capacity: Int, memory: Int) {
   check(Exec.wait(server) is :exited(2), "it exits as for any bad option")
 }
 
+// What a consumer may do that makes the server hold memory for it.
+type Habit = waits | pops_far_ahead | leaves_replies_unread | small_backlog | large_backlog
+
+// The completions that are submitted for such a consumer, and what it sends without reading.
+table load_of(habit: Habit) -> (Int, Text) {
+  :waits                 => (0, "pop\n".repeat(50_000))
+  :pops_far_ahead        => (8000, "pop\n".repeat(50_000))
+  :leaves_replies_unread => (0, "status\n".repeat(30_000))
+  :small_backlog         => (3000, "pop\n".repeat(3001) + long_status().repeat(64))
+  :large_backlog         => (3000, "pop\n".repeat(3001) + long_status().repeat(largest_backlog))
+}
+
+// Returns how many of them the ring took.
+fn submit_many(edit producer: Client, count: Int) -> Int {
+  var accepted = 0
+  for _ in 0..count by 1000 {
+    producer.send("submit {record(0)}\n".repeat(1000))
+    for _ in 0..1000 {
+      if producer.receive() == "ok" { accepted += 1 }
+    }
+  }
+
+  accepted
+}
+
+// Leaves as README.md says to, and returns how many completions arrived.
+fn leave(consumer: Client) -> Int {
+  Net.shutdown(consumer.socket)
+  var rest = List<u8>()
+  while consumer.socket.next() is some(piece) { rest.extend(piece) }
+  rest.utf8_lossy().count("completion {record(0)}\n")
+}
+
+fn full_server_loses_nothing(habit: Habit) {
+  (completions, requests) = load_of(habit)
+  var consumers = all_consumers(), producer = Client(), accepted = 0
+  for edit consumer in consumers {
+    accepted += submit_many(edit producer, completions)
+    consumer.send(requests)
+    _ = tasks.sleep(5ms)
+  }
+
+  var newcomer = Client()
+  accepted += submit_many(edit newcomer, 1000)
+
+  received = tasks.map(consumers, consumer => leave(consumer)).sum()
+  used_in_ring = "used={16 * (accepted - received)} "
+  check(newcomer.ask("status").starts_with(used_in_ring), "every completion is somewhere")
+}
+
 fn main() {
   with_server(64, memory: 48 << 20, _ => answered_requests_take_no_memory())
   with_server(32 << 20, memory: 48 << 20, _ => consumers_leave_room_for_a_producer())
   with_server(1 << 20, memory: 48 << 20, _ => backlogs_lose_no_completions())
   for capacity in [44 << 20, 1 << 30] {
     ring_that_leaves_no_room_is_a_bad_option(capacity, 48 << 20)
+  }
+
+  for (capacity, memory) in [(1 << 20, 16 << 20), (1 << 20, 64 << 20), (32 << 20, 48 << 20)] {
+    for habit in Habit.all {
+      with_server(capacity, memory: memory, _ => full_server_loses_nothing(habit))
+    }
   }
 }
