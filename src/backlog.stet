@@ -1,14 +1,33 @@
 // The requests that a consumer sends while it waits, which have to be read to find a hang-up behind
 // them. Pops at the front are only counted, so any number of them can be kept.
+import tasks
 import ./protocol
 
 // The most that's kept from the first request on that isn't a pop.
 pub const max_size = 1 << 20
 
+// To keep more than this, a backlog needs a permit, and there are only as many as memory allows.
+pub const small_size = 16 << 10
+
+pub shared port Permits = PermitPool { take_permit, give_back }
+
+pub type PermitPool { max_holders: Int, holders: Set<tasks.UnitId> = Set() }
+
+pub unique type Permit { holder: tasks.UnitId } cleanup Permits.give_back(holder)
+
+pub fn PermitPool.new(max_holders: Int) -> PermitPool { PermitPool { max_holders } }
+
+pub fn PermitPool.take_permit(edit self, holder: tasks.UnitId) -> Permit? {
+  if @holders.size < @max_holders and @holders.add(holder) { Permit { holder } } else { none }
+}
+
+pub fn PermitPool.give_back(edit self, holder: tasks.UnitId) { _ = @holders.swap_remove(holder) }
+
 pub type Backlog {
   pops: Int = 0,
   bytes: List<u8> = [],  // the input behind those pops, from `start` on
   start: Size = 0,
+  permit: Permit? = none,
 } where start <= bytes.size
   // It never keeps more of the input that's been dealt with than of the input that's left.
   claim @start <= @bytes.size - @start
@@ -20,13 +39,19 @@ pub fn Backlog.is_empty(self) -> Bool { @pops == 0 and @rest().is_empty() }
 // The bytes that it keeps, which leaves out the pops that it has counted.
 pub fn Backlog.size(self) -> Size { @rest().size }
 
-pub fn Backlog.is_too_large(self) -> Bool { @size() > max_size }
+pub fn Backlog.is_too_large(self) -> Bool {
+  @size() > (if @permit is none { small_size } else { max_size })
+}
 
 pub fn Backlog.add(edit self, input: [u8]) {
   @bytes.extend(input)
   while size_of_leading_pop(@rest()) is some(size) {
     @drop_front(size)
     @pops += 1
+  }
+
+  if @size() > small_size and @permit is none {
+    @permit = Permits.take_permit(tasks.current_unit())
   }
 }
 
@@ -54,6 +79,8 @@ fn Backlog.drop_front(edit self, count: Size) {
     @start = 0
     @bytes = copy @bytes[end..]
   }
+
+  if @size() <= small_size { @permit = none }
 }
 
 fn Backlog.rest(self) -> [u8] { @bytes[@start..] }

@@ -1,3 +1,5 @@
+with Permits = PermitPool(1)
+
 type Piece = pop | pop_crlf | half_a_pop | status | cr | lf
 type Step = add(List<Piece>) | take_line
 
@@ -73,4 +75,22 @@ test "a line takes no room exactly when the server would take it for a pop" (
   var backlog = Backlog.new()
   backlog.add(line + "\n")
   expect (backlog.size() == 0) == is_pop
+}
+
+test "a backlog holds a permit only while it's large" {
+  var backlog = Backlog.new()
+  backlog.add("x\n".repeat(small_size / 2))
+  expect Permits.holders.is_empty()
+  backlog.add("x\n")
+  expect Permits.holders.size == 1 and not backlog.is_too_large()
+  expect backlog.take_line() is not none
+  expect Permits.holders.is_empty()
+}
+
+test "with no permit to be had, a backlog may keep 16 KiB" with Permits = PermitPool(0) {
+  var backlog = Backlog.new()
+  backlog.add("pop\n".repeat(10_000) + "x".repeat(16_384))
+  expect not backlog.is_too_large()
+  backlog.add("x")
+  expect backlog.is_too_large()
 }

@@ -5,6 +5,7 @@ import concurrency_check { Call, Timing }
 import sim { always, set_max_delay }
 import tasks
 import server/scenarios { close, wait, write_bytes_until }
+import ./backlog { PermitPool, Permits }
 import ./main { Options }
 import ./model { RelayModel }
 import ./relay { Relay }
@@ -12,11 +13,11 @@ import ./ring { Ring }
 
 const capacity = 80  // Five slots, so that a few completions wrap the ring or fill it.
 
-with scenarios, Relay = relay.new(capacity)
+with scenarios, Relay = relay.new(capacity), Permits = PermitPool(1)
 
 fn serve() -> u8 {
   options = cli.read<Options>("ring-relay") catch e { return cli.report(e) }
-  main.serve(options.listen)
+  main.serve(options.listen, max_connections: 100)
   0
 }
 

@@ -1,8 +1,11 @@
 // Relays completion records from producers to consumers, through one fixed-size ring.
 import cli
 import net
+import runtime
 import tasks
 import server/listener
+import ./backlog { PermitPool, Permits }
+import ./budget
 import ./relay { Relay }
 import ./ring { Capacity }
 import ./talk
@@ -19,15 +22,22 @@ pub data Options is cli.Cli {
 // The exit code is 2 for a bad option, and 1 for any other failure.
 fn main() {
   options = cli.read<Options>("ring-relay")
-  with Relay = relay.new(options.capacity) { serve(options.listen) }
+  memory_limit = Size(runtime.read(:memory_limit) else Size.largest())
+  allowed = budget.plan(memory_limit, options.capacity)
+    else fail cli.invalid("ring-relay", "--capacity leaves too little memory for the clients")
+
+  with Relay = relay.new(options.capacity), Permits = PermitPool(allowed.large_backlogs) {
+    serve(options.listen, allowed.connections)
+  }
 }
 
-pub fn serve(address: net.Address) {
-  max_consumers = talk.max_consumers()
+pub fn serve(address: net.Address, max_connections: Int) {
+  listening = talk.options(max_connections)
+  max_consumers = talk.max_consumers(listening)
   has_listened = listener.serve(
     address.host,
     address.port,
-    talk.options,
+    listening,
     port => Console.line("listening on {address.line_with_port(port)}"),
     connection => talk.handle_connection(edit connection, max_consumers),
     talk.send_goodbye,

@@ -4,39 +4,48 @@ import tasks
 import server/listener
 import server/waiters
 import ./backlog { Backlog }
+import ./budget
 import ./completion { Completion }
 import ./protocol
 import ./relay { Relay, Seat }
 
-pub const options: listener.Options = listener.Options {
-  files_per_connection: 0,
-  shutdown_timeout: 4s,
-  queues_new_callers: false,  // That queue would let a burst of consumers in out of order.
-  limits: tasks.Limits { cpu: :per_slice(10s), memory: 8 * backlog.max_size },
-}
-
 const bad_request = "bye bad-request\n"
 const never_woken = tasks.Notify.new()
 
+// `max_connections` is what the memory allows. There may be file descriptors for fewer.
+pub fn options(max_connections: Int) -> listener.Options {
+  base = listener.Options {
+    files_per_connection: 0,
+    memory_per_connection: budget.connection_memory,
+    shutdown_timeout: 4s,
+    queues_new_callers: false,  // That queue would let a burst of consumers in out of order.
+    limits: tasks.Limits { cpu: :per_slice(10s), memory: 8 * backlog.max_size },
+  }
+
+  listener.Options {
+    ..base,
+    max_connections: min(max_connections, base.effective_max_connections()),
+  }
+}
+
 // A consumer keeps its connection for as long as it waits, or leaves its completions unread. If
 // consumers held every connection, no producer could get in, and they'd wait forever.
-pub fn max_consumers() -> Int { options.effective_max_connections() * 3 / 4 }
-
-// A client is a consumer, and has a seat, from its first pop on.
-type Client { seat: Seat? = none, backlog: Backlog = Backlog.new() }
+pub fn max_consumers(listening: listener.Options) -> Int {
+  listening.effective_max_connections() * 3 / 4
+}
 
 pub fn handle_connection(edit connection: listener.Connection, max_seats: Int) {
-  var client = Client {}
-  answer_requests(edit connection, edit client, max_seats) catch reason {
-    if client.seat is not none and reason is not :aborted { wait_for_delivery(connection.socket) }
+  var seat: Seat? = none  // A client is a consumer, and has a seat, from its first pop on.
+  answer_requests(edit connection, edit seat, max_seats) catch reason {
+    if seat is not none and reason is not :aborted { wait_for_delivery(connection.socket) }
     fail reason
   }
 
   connection.flush()
-  if client.seat is not none { wait_for_delivery(connection.socket) }
+  if seat is not none { wait_for_delivery(connection.socket) }
 }
 
-fn answer_requests(edit connection: listener.Connection, edit client: Client, max_seats: Int) {
+fn answer_requests(edit connection: listener.Connection, edit seat: Seat?, max_seats: Int) {
   // The ring changes only as the latest line asked.
   claim before submit(_, completion) {
     last next_line returned line and protocol.parse_request(line) == :submit(completion)
@@ -46,17 +55,18 @@ fn answer_requests(edit connection: listener.Connection, edit client: Client, ma
     last next_line returned line and protocol.parse_request(line) == :pop
   }
 
+  var unread = Backlog.new()
   loop {
     connection.mark_idle()
-    line = next_line(edit connection, edit client.backlog)
+    line = next_line(edit connection, edit unread)
 
     // A bad line closes the connection, since the client may be speaking some other protocol.
     request = protocol.parse_request(line) else return connection.send(bad_request)
     match request {
       :submit(completion) => submit(edit connection, completion)
       :pop => {
-        if client.seat is none { client.seat = become_consumer(edit connection, max_seats) }
-        pop(edit connection, edit client.backlog)
+        if seat is none { seat = become_consumer(edit connection, max_seats) }
+        pop(edit connection, edit unread)
       }
       :status => connection.send(protocol.status_line(Relay.status()))
     }
@@ -163,7 +173,7 @@ fn wait_in_line(edit connection: listener.Connection, edit unread: Backlog) -> C
 fn read_ahead(socket: net.ConnId, edit unread: Backlog) {
   var input = List<u8>()
   while not unread.is_too_large() {
-    if Net.read(socket, edit input, 65_536) is not :ok(_) {
+    if Net.read(socket, edit input, backlog.small_size) is not :ok(_) {
       _ = tasks.sleep(forever)  // The wait sees a hang-up for itself, now that it has arrived.
       return
     }

@@ -14,7 +14,7 @@ fn long_status() -> Text { "status".pad_end(255) + "\n" }
 // Together these send more than the server's memory, but only one at a time.
 fn answered_requests_take_no_memory() {
   var consumers = List<Client>()
-  for _ in 0..50 {
+  for _ in 0..80 {
     var consumer = Client()
     consumer.send("pop\n" + long_status().repeat(largest_backlog))
     expect_waiting(1)
@@ -127,16 +127,16 @@ fn full_server_loses_nothing(habit: Habit) {
 }
 
 fn main() {
-  with_server(64, memory: 48 << 20, _ => answered_requests_take_no_memory())
+  with_server(64, memory: 96 << 20, _ => answered_requests_take_no_memory())
   with_server(32 << 20, memory: 48 << 20, _ => consumers_leave_room_for_a_producer())
   with_server(1 << 20, memory: 48 << 20, _ => backlogs_lose_no_completions())
   for capacity in [44 << 20, 1 << 30] {
     ring_that_leaves_no_room_is_a_bad_option(capacity, 48 << 20)
   }
 
-  for (capacity, memory) in [(1 << 20, 16 << 20), (1 << 20, 64 << 20), (32 << 20, 48 << 20)] {
+  for (ring_mib, memory_mib) in [(1, 16), (1, 64), (32, 48), (512, 768)] {
     for habit in Habit.all {
-      with_server(capacity, memory: memory, _ => full_server_loses_nothing(habit))
+      with_server(ring_mib << 20, memory: memory_mib << 20, _ => full_server_loses_nothing(habit))
     }
   }
 }
