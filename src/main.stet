@@ -7,12 +7,18 @@ import server/listener
 import ./backlog { PermitPool, Permits }
 import ./budget
 import ./relay { Relay }
-import ./ring { Capacity }
+import ./ring { Capacity, Ring }
 import ./talk
 
 // These two functions, whose claims cover the replies, are the only way in and out of the ring.
 claim never uses Relay.submit except [talk.submit]
 claim never uses Relay.pop except [talk.pop]
+claim never uses Ring.push except [relay.State.submit]
+claim never uses Ring.pop except [relay.State.pop]
+
+// They're only called to answer a request.
+claim never uses talk.submit except [talk.answer_request]
+claim never uses talk.pop except [talk.answer_request]
 
 pub data Options is cli.Cli {
   listen: net.Address,             // where clients connect, as HOST:PORT

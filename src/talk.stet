@@ -46,7 +46,19 @@ pub fn handle_connection(edit connection: listener.Connection, max_seats: Int) {
 }
 
 fn answer_requests(edit connection: listener.Connection, edit seat: Seat?, max_seats: Int) {
-  // The ring changes only as the latest line asked.
+  var unread = Backlog.new()
+  while answer_request(edit connection, edit unread, edit seat, max_seats) {}
+}
+
+// Reads one line and replies to it. Returns false if the connection has to close.
+fn answer_request(
+  edit connection: listener.Connection,
+  edit unread: Backlog,
+  edit seat: Seat?,
+  max_seats: Int,
+) -> Bool {
+  // The ring changes only as the line asked, and only once.
+  claim next_line.calls.size <= 1 and submit.calls.size <= 1 and pop.calls.size <= 1
   claim before submit(_, completion) {
     last next_line returned line and protocol.parse_request(line) == :submit(completion)
   }
@@ -55,22 +67,41 @@ fn answer_requests(edit connection: listener.Connection, edit seat: Seat?, max_s
     last next_line returned line and protocol.parse_request(line) == :pop
   }
 
-  var unread = Backlog.new()
-  loop {
-    connection.mark_idle()
-    line = next_line(edit connection, edit unread)
-
-    // A bad line closes the connection, since the client may be speaking some other protocol.
-    request = protocol.parse_request(line) else return connection.send(bad_request)
-    match request {
-      :submit(completion) => submit(edit connection, completion)
-      :pop => {
-        if seat is none { seat = become_consumer(edit connection, max_seats) }
-        pop(edit connection, edit unread)
-      }
-      :status => connection.send(protocol.status_line(Relay.status()))
+  // The line gets one reply, which comes from carrying it out.
+  claim listener.Connection.send.calls.size <= 1
+  claim if succeeds {
+    last next_line returned line and match protocol.parse_request(line) {
+      some(:submit(_)) => result and submit returned _
+      some(:pop) => result and pop returned _
+      some(:status) => result
+        and any Relay.status() returned status { has_sent(protocol.status_line(status)) }
+      none => not result and has_sent(bad_request)
     }
   }
+
+  connection.mark_idle()
+  line = next_line(edit connection, edit unread)
+
+  // A bad line closes the connection, since the client may be speaking some other protocol.
+  request = protocol.parse_request(line) else {
+    connection.send(bad_request)
+    return false
+  }
+
+  match request {
+    :submit(completion) => submit(edit connection, completion)
+    :pop => {
+      if seat is none { seat = become_consumer(edit connection, max_seats) }
+      pop(edit connection, edit unread)
+    }
+    :status => connection.send(protocol.status_line(Relay.status()))
+  }
+
+  true
+}
+
+spec fn has_sent(reply: [u8]) -> Bool {
+  any listener.Connection.send(_, bytes) returned _ { bytes == reply }
 }
 
 // What was read during a wait comes before anything that's still in the connection.
