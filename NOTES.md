@@ -9,9 +9,15 @@
   lose the completions on their way to it. Until it reads or dies, it keeps those, which can be as
   many as the systems' buffers hold, and it keeps one of the consumers' connections.
 - **Must the ring outlast the server?** The spec doesn't mention a disk, so the ring is in memory,
-  and what it holds is lost when the server stops.
+  and what it holds is lost when the server stops. So is whatever hasn't reached a consumer 4 seconds
+  after SIGTERM, which the log's count of lost bytes leaves out.
 - **What happens when the ring is full?** The completion is refused at once and doesn't count as
-  submitted. The producer isn't blocked, and nothing is overwritten.
+  submitted. The producer isn't blocked, and nothing is overwritten. Refused producers aren't kept
+  in line, so on a ring that stays nearly full, short completions can keep taking the room that a
+  long one needs. The alternative is to block producers, first come, first served.
+- **Should some connections be kept for consumers?** Here only producers have a share kept for them.
+  If other clients hold every connection, a new consumer gets `bye busy` even with the ring full.
+  The alternative is to limit those to three quarters as well.
 
 ## Rules that must always hold
 1. Every completion that was accepted is popped exactly once, unchanged, in the order of acceptance.
@@ -24,11 +30,12 @@
 7. A consumer whose hang-up has reached the server takes no more completions. While it waits, all of
    its input is read, so its hang-up can't be held back.
 8. A consumer that's slow to read loses nothing by it, unless the server stops first.
+9. Clients can't run the server out of memory. They get `bye busy` first, and lose nothing by it.
 
 ## Other rules
 - Padding counts as in use until the long completion behind it is popped.
-- Refused producers aren't kept in line, so on a ring that stays nearly full, short completions can
-  keep taking the room that a long one needs.
+- A consumer's place in line is from when the server reads its `pop`. Pops that arrive on different
+  connections at almost the same moment may be read in either order.
 - The smallest ring is 48 bytes, because a smaller one could refuse a long completion while empty.
 - A client is a consumer from its first `pop` on. It may wait for a completion forever, and may stop
   reading for any length of time. Any other client that stops reading its replies for 60 seconds is
@@ -37,6 +44,8 @@
 - A consumer's connection isn't closed until its system has received all of its completions.
 - Consumers, waiting or not, may hold three quarters of the connections that the process's limits
   allow, so that producers can still get in. Past that, a client's first `pop` gets `bye busy`.
+- Only so many consumers at a time may have over 16 KiB of other requests behind a waiting pop: about
+  100 for each GiB beyond the ring, and none if the memory limit is under about 90 MiB.
 - A request line is at most 256 bytes, not counting its LF or CR LF. Hex may be in either case, and
   is sent back in lower case.
 - After SIGTERM, a `submit` gets `bye stopping`, and the server logs how many bytes it leaves unpopped.
