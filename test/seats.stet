@@ -1,0 +1,100 @@
+// Checks how the built server shares its connections among producers, consumers and an operator.
+import exec
+import net
+import ./harness { Client, check, expect_waiting, with_server }
+
+// This allows 103 connections, and its ring holds 64 short records.
+fn with_small_server<E>(work: fn() fails E) { with_server(1024, memory: 64 << 20, _ => work()) }
+
+fn short(id: Int) -> Text { id.hex(32) }
+
+fn leave(client: Client) {
+  Net.shutdown(client.socket)
+  check(client.socket.next() is none, "the connection ends")
+}
+
+// Sends a new client's first request. The client is added to `clients`, unless it's refused.
+fn arrive(edit clients: List<Client>, request: Str, expected: Str) {
+  var client = Client()
+  reply = client.ask(request)
+  check(reply == expected, "{request} gets {expected}, and not {reply}")
+  if reply == "bye busy" { leave(client) } else { clients.push(client) }
+}
+
+fn ask_status() -> Text {
+  var operator = Client()
+  reply = operator.ask("status")
+  leave(operator)
+  reply
+}
+
+fn producers_leave_room_for_consumers_and_an_operator() {
+  var producers = List<Client>(), consumers = List<Client>()
+  for id in 1..=120 {
+    expected = if id <= 64 { "ok" } else if id <= 77 { "full" } else { "bye busy" }
+    arrive(edit producers, "submit {short(id)}", expected)
+  }
+
+  check(
+    ask_status() == "used=1024 capacity=1024 head=0 tail=0 waiting=0 oldest={short(1)}",
+    "an operator gets in beside the producers",
+  )
+
+  for id in 1..=25 { arrive(edit consumers, "pop", "completion {short(id)}") }
+  arrive(edit consumers, "pop", "bye busy")
+  arrive(edit producers, "submit {short(121)}", "bye busy")
+  check(
+    ask_status() == "used=624 capacity=1024 head=400 tail=0 waiting=0 oldest={short(26)}",
+    "an operator gets the last connection, and the refused clients changed nothing",
+  )
+
+  leave(producers.remove(0))
+  arrive(edit producers, "submit {short(122)}", "ok")
+}
+
+fn producer_that_pops_frees_its_place() {
+  var consumers = List<Client>(), producers = List<Client>()
+  for id in 0..77 {
+    arrive(edit consumers, "submit {short(id)}", "ok")
+    check(consumers[id].ask("pop") == "completion {short(id)}", "a producer becomes a consumer")
+  }
+
+  for edit consumer in consumers { consumer.send("pop\n") }
+  expect_waiting(77)
+
+  for id in 1..=25 { arrive(edit producers, "submit {short(id)}", "ok") }
+  arrive(edit producers, "submit {short(26)}", "bye busy")
+  status = ask_status()
+  check(status.starts_with("used=0 ") and status.contains(" waiting=52 "), "25 were served")
+}
+
+fn consumer_that_submits_takes_no_producers_place() {
+  var consumer = Client(), producers = List<Client>()
+  check(consumer.ask("submit {short(0)}") == "ok", "a submit")
+  check(consumer.ask("pop") == "completion {short(0)}", "a pop")
+
+  for id in 1..=77 {
+    arrive(edit producers, "submit {short(id)}", if id <= 64 { "ok" } else { "full" })
+  }
+
+  check(consumer.ask("submit {short(78)}") == "full", "a consumer may still submit")
+}
+
+fn producers_leave_room_when_descriptors_are_short() {
+  var producers = List<Client>(), consumers = List<Client>()
+  for id in 0..528 { arrive(edit producers, "submit {short(id)}", "ok") }
+  arrive(edit producers, "submit {short(528)}", "bye busy")
+
+  for id in 0..175 { arrive(edit consumers, "pop", "completion {short(id)}") }
+  arrive(edit consumers, "pop", "bye busy")
+  check(ask_status().starts_with("used={16 * (528 - 175)} "), "an operator gets in")
+}
+
+fn main() {
+  with_small_server(() => producers_leave_room_for_consumers_and_an_operator())
+  with_small_server(() => producer_that_pops_frees_its_place())
+  with_small_server(() => consumer_that_submits_takes_no_producers_place())
+
+  files = exec.ResourceLimit { resource: :files, soft: 1024, hard: 1024 }  // for 704 connections
+  with_server(1 << 20, limits: [files], _ => producers_leave_room_when_descriptors_are_short())
+}
