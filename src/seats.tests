@@ -1,0 +1,140 @@
+// Clients come and go on a server that has only a few connections.
+import cli
+import tasks
+import server/scenarios { close, wait, write_bytes }
+import ./backlog { PermitPool, Permits }
+import ./main { Options }
+import ./model { RelayModel }
+import ./relay { Relay }
+
+const capacity = 64
+
+with scenarios, Relay = relay.new(capacity), Permits = PermitPool(1)
+
+fn with_server(max_connections: Int, scenario: fn()) {
+  scenarios.run(() => serve(max_connections), settings: ["--listen", "127.0.0.1:8090"], scenario)
+}
+
+fn serve(max_connections: Int) -> u8 {
+  options = cli.read<Options>("ring-relay") catch e { return cli.report(e) }
+  main.serve(options.listen, max_connections)
+  0
+}
+
+fn send(client: Str, text: Str) -> Text { write_bytes(client, text, 10ms).bytes().utf8_lossy() }
+
+fn hang_up(client: Str) {
+  close(client)
+  wait(10ms)
+}
+
+type Request = submit | pop
+
+// What the rules in NOTES.md say of the clients that are connected.
+data Clients { max_connections: Int, producers: List<Int> = [], consumers: List<Int> = [] }
+
+// Returns none if the request would take the client past a limit.
+fn Clients.after(self, client: Int, request: Request) -> Clients? {
+  var next = Clients { ..self, producers: @producers.filter(other => other != client) }
+  if request is :pop or @consumers.has(client) {
+    next.consumers.push_unique(client)
+  } else {
+    next.producers.push(client)
+  }
+
+  (producers, consumers) = (next.producers.size, next.consumers.size)
+  if 4 * max(producers, consumers) > 3 * @max_connections { return none }
+  if producers + consumers == @max_connections { return none }
+  next
+}
+
+fn Clients.has(self, client: Int) -> Bool { @producers.has(client) or @consumers.has(client) }
+
+fn Clients.remove(edit self, client: Int) {
+  @producers.retain(other => other != client)
+  @consumers.retain(other => other != client)
+}
+
+type Client = Int where 0 <= it < 10
+type Step = ask(Client, Request) | crowd(Request) | hang_up(Client) | send_nonsense(Client)
+type Steps = List<Step> where it.size <= 12
+type MaxConnections = Int where 5 <= it <= 9
+
+data World { clients: Clients, relay: RelayModel, records: Int = 0 }
+
+fn World.leave(edit self, client: Int) {
+  hang_up("client-{client}")
+  @clients.remove(client)
+  @relay.leave(client)
+}
+
+fn World.ask(edit self, client: Int, request: Request) {
+  if @relay.line.has(client) { return }  // It's waiting for its last reply.
+
+  @records += 1
+  record = @records.hex(32)
+  reply = send("client-{client}", if request is :pop { "pop\n" } else { "submit {record}\n" })
+  @clients = @clients.after(client, request) else {
+    expect reply == "bye busy\n"
+    @leave(client)
+    return
+  }
+
+  if request is :pop {
+    @relay.line.push(client)
+    expect reply == (@relay.serve(client) else "")
+  } else {
+    expect reply == @relay.submit(record)
+    if @relay.line.first() is some(first) {
+      expect @relay.serve(first) == send("client-{first}", "")
+    }
+  }
+}
+
+test "whoever comes and goes, each kind keeps to its share, and an operator gets in" (
+  max_connections: MaxConnections,
+  steps: Steps,
+) {
+  with_server(max_connections, () => {
+    var world = World { clients: Clients { max_connections }, relay: RelayModel(capacity) }
+    for step in steps {
+      match step {
+        :ask(client, request) => world.ask(client, request)
+        :crowd(request) => for client in 0..10 { world.ask(client, request) }
+        :hang_up(client) => if world.clients.has(client) { world.leave(client) }
+        :send_nonsense(client) => {
+          _ = send("client-{client}", "nonsense\n")
+          world.leave(client)
+        }
+      }
+
+      expect send("operator", "status\n") == world.relay.status()
+      hang_up("operator")
+    }
+  })
+}
+
+// Returns the replies to `count` new clients, which all send `request` at the same time.
+fn rush(name: Str, count: Size, request: Str) -> List<Text> {
+  replies = simulate(only: [], () => tasks.map_index(count, client => {
+    write_bytes("{name}-{client}", request, 5s).bytes().utf8_lossy()
+  }))
+
+  for client, reply in replies {
+    if reply == "bye busy\n" { hang_up("{name}-{client}") }
+  }
+
+  replies
+}
+
+test "clients that come at the same time get no more seats than there are" {
+  record = 1.hex(32)
+  with_server(12, () => {
+    submits = rush("producer", 12, "submit {record}\n").sorted()
+    expect submits.join("") == "bye busy\n".repeat(3) + "full\n".repeat(5) + "ok\n".repeat(4)
+
+    pops = rush("consumer", 3, "pop\n").sorted()
+    expect pops.join("") == "bye busy\n" + "completion {record}\n".repeat(2)
+    expect send("operator", "status\n").starts_with("used=32 ")
+  })
+}
