@@ -15,9 +15,6 @@
   submitted. The producer isn't blocked, and nothing is overwritten. Refused producers aren't kept
   in line, so on a ring that stays nearly full, short completions can keep taking the room that a
   long one needs. The alternative is to block producers, first come, first served.
-- **Should some connections be kept for consumers?** Here only producers have a share kept for them.
-  If other clients hold every connection, a new consumer gets `bye busy` even with the ring full.
-  The alternative is to limit those to three quarters as well.
 
 ## Rules that must always hold
 1. Every completion that was accepted is popped exactly once, unchanged, in the order of acceptance.
@@ -31,19 +28,19 @@
    its input is read, so its hang-up can't be held back.
 8. A consumer that's slow to read loses nothing by it, unless the server stops first.
 9. Clients can't run the server out of memory. They get `bye busy` first, and lose nothing by it.
+10. However many producers there are, they leave room for consumers. However many consumers there
+    are, they leave room for producers. Together they leave room for an operator.
+11. A client that's turned away changes nothing in the ring.
 
 ## Other rules
 - Padding counts as in use until the long completion behind it is popped.
 - A consumer's place in line is from when the server reads its `pop`. Pops that arrive on different
   connections at almost the same moment may be read in either order.
 - The smallest ring is 48 bytes, because a smaller one could refuse a long completion while empty.
-- A client is a consumer from its first `pop` on. It may wait for a completion forever, and may stop
-  reading for any length of time. Any other client that stops reading its replies for 60 seconds is
-  disconnected.
+- A consumer may wait for a completion forever, and may stop reading for any length of time. Any
+  other client that stops reading its replies for 60 seconds is disconnected.
 - A client that isn't waiting for a reply gets `bye idle` after 60 seconds of silence.
 - A consumer's connection isn't closed until its system has received all of its completions.
-- Consumers, waiting or not, may hold three quarters of the connections that the process's limits
-  allow, so that producers can still get in. Past that, a client's first `pop` gets `bye busy`.
 - Only so many consumers at a time may have over 16 KiB of other requests behind a waiting pop: about
   100 for each GiB beyond the ring, and none if the memory limit is under about 90 MiB.
 - A request line is at most 256 bytes, not counting its LF or CR LF. Hex may be in either case, and

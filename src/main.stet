@@ -8,6 +8,7 @@ import ./backlog { PermitPool, Permits }
 import ./budget
 import ./relay { Relay }
 import ./ring { Capacity, Ring }
+import ./seats { Seating, Seats }
 import ./talk
 
 // These two functions, whose claims cover the replies, are the only way in and out of the ring.
@@ -39,15 +40,17 @@ fn main() {
 
 pub fn serve(address: net.Address, max_connections: Int) {
   listening = talk.options(max_connections)
-  max_consumers = talk.max_consumers(listening)
-  has_listened = listener.serve(
-    address.host,
-    address.port,
-    listening,
-    port => Console.line("listening on {address.line_with_port(port)}"),
-    connection => talk.handle_connection(edit connection, max_consumers),
-    talk.send_goodbye,
-  )
+  has_listened = with Seating = Seats(Size(listening.effective_max_connections())) {
+    listener.serve(
+      address.host,
+      address.port,
+      listening,
+      port => Console.line("listening on {address.line_with_port(port)}"),
+      connection => talk.handle_connection(edit connection),
+      talk.send_goodbye,
+    )
+  }
+
   if not has_listened { tasks.quit(1) }
 
   used = Relay.status().used

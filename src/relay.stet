@@ -10,17 +10,10 @@ import ./ring { Capacity, Ring }
 // All consumers wait in one line, under this key.
 pub const consumer_key = "pop"
 
-pub shared port Relay = State { submit, pop, answer_consumer, status, take_seat, free_seat }
+pub shared port Relay = State { submit, pop, answer_consumer, status }
 
-pub type State {
-  pub readonly ring: Ring,
-  consumers: waiters.Waiters = waiters.Waiters.new(),
-  seated: Set<tasks.UnitId> = Set(),  // the connections that consumers hold, waiting or not
-}
+pub type State { pub readonly ring: Ring, consumers: waiters.Waiters = waiters.Waiters.new() }
   claim every method { @ring.capacity() == old @ring.capacity() }
-
-// A consumer's share of the connections. It's given back however the connection ends.
-pub unique type Seat { holder: tasks.UnitId } cleanup Relay.free_seat(holder)
 
 // What an operator sees. The sizes and offsets are in bytes.
 pub data Status {
@@ -101,23 +94,6 @@ pub fn State.answer_consumer(edit self, query: waiters.Query) -> waiters.Reply {
 
   turns = @open_turns()
   @consumers.answer(query, _ => turns)
-}
-
-// Returns none if consumers already hold `max_seats` connections.
-pub fn State.take_seat(edit self, holder: tasks.UnitId, max_seats: Int) -> Seat? {
-  claim (result is not none) == (old @seated.size < max_seats)
-  claim identical(@ring, old @ring)
-
-  if @seated.size >= max_seats { return none }
-  _ = @seated.add(holder)
-  Seat { holder }
-}
-
-pub fn State.free_seat(edit self, holder: tasks.UnitId) {
-  claim not @seated.has(holder)
-  claim identical(@ring, old @ring)
-
-  _ = @seated.swap_remove(holder)
 }
 
 fn State.wake_next_consumer(edit self) { @consumers.wake(consumer_key, @open_turns()) }

@@ -7,7 +7,8 @@ import ./backlog { Backlog }
 import ./budget
 import ./completion { Completion }
 import ./protocol
-import ./relay { Relay, Seat }
+import ./relay { Relay }
+import ./seats { Role, Seat, Seating }
 
 const bad_request = "bye bad-request\n"
 const never_woken = tasks.Notify.new()
@@ -28,26 +29,22 @@ pub fn options(max_connections: Int) -> listener.Options {
   }
 }
 
-// A consumer keeps its connection for as long as it waits, or leaves its completions unread. If
-// consumers held every connection, no producer could get in, and they'd wait forever.
-pub fn max_consumers(listening: listener.Options) -> Int {
-  listening.effective_max_connections() * 3 / 4
-}
-
-pub fn handle_connection(edit connection: listener.Connection, max_seats: Int) {
-  var seat: Seat? = none  // A client is a consumer, and has a seat, from its first pop on.
-  answer_requests(edit connection, edit seat, max_seats) catch reason {
-    if seat is not none and reason is not :aborted { wait_for_delivery(connection.socket) }
+pub fn handle_connection(edit connection: listener.Connection) {
+  var seat: Seat? = none  // A client has a seat from its first submit or pop on.
+  answer_requests(edit connection, edit seat) catch reason {
+    if is_consumer(seat) and reason is not :aborted { wait_for_delivery(connection.socket) }
     fail reason
   }
 
   connection.flush()
-  if seat is not none { wait_for_delivery(connection.socket) }
+  if is_consumer(seat) { wait_for_delivery(connection.socket) }
 }
 
-fn answer_requests(edit connection: listener.Connection, edit seat: Seat?, max_seats: Int) {
+fn is_consumer(seat: Seat?) -> Bool { seat?.role is some(:consumer) }
+
+fn answer_requests(edit connection: listener.Connection, edit seat: Seat?) {
   var unread = Backlog.new()
-  while answer_request(edit connection, edit unread, edit seat, max_seats) {}
+  while answer_request(edit connection, edit unread, edit seat) {}
 }
 
 // Reads one line and replies to it. Returns false if the connection has to close.
@@ -55,16 +52,24 @@ fn answer_request(
   edit connection: listener.Connection,
   edit unread: Backlog,
   edit seat: Seat?,
-  max_seats: Int,
 ) -> Bool {
   // The ring changes only as the line asked, and only once.
   claim next_line.calls.size <= 1 and submit.calls.size <= 1 and pop.calls.size <= 1
-  claim before submit(_, completion) {
+  claim before submit(_, _, completion) {
     last next_line returned line and protocol.parse_request(line) == :submit(completion)
   }
 
   claim before pop(_, _) {
     last next_line returned line and protocol.parse_request(line) == :pop
+  }
+
+  // Only a client that has a seat gets to the ring, and one that's refused a seat doesn't.
+  claim before Relay.submit(_) {
+    old seat is not none or Seating.take_seat(_, :producer) returned some(_)
+  }
+
+  claim before pop(_, _) {
+    is_consumer(old seat) or Seating.take_seat(_, :consumer) returned some(_)
   }
 
   // The line gets one reply, which comes from carrying it out.
@@ -89,9 +94,9 @@ fn answer_request(
   }
 
   match request {
-    :submit(completion) => submit(edit connection, completion)
+    :submit(completion) => submit(edit connection, edit seat, completion)
     :pop => {
-      if seat is none { seat = become_consumer(edit connection, max_seats) }
+      if not is_consumer(seat) { become_consumer(edit connection, edit seat) }
       pop(edit connection, edit unread)
     }
     :status => connection.send(protocol.status_line(Relay.status()))
@@ -122,15 +127,19 @@ fn next_line(edit connection: listener.Connection, edit unread: Backlog) -> List
   }
 }
 
-fn become_consumer(edit connection: listener.Connection, max_seats: Int) -> Seat {
-  seat = Relay.take_seat(tasks.current_unit(), max_seats) else fail listener.EndReason.full
+fn take_seat(role: Role) -> Seat {
+  Seating.take_seat(tasks.current_unit(), role) else fail listener.EndReason.full
+}
+
+fn become_consumer(edit connection: listener.Connection, edit seat: Seat?) {
+  seat = none  // A producer gives up its seat first, so that it isn't counted twice.
+  seat = take_seat(:consumer)
 
   // Giving up on a consumer that's slow to read would discard the completions on their way to it.
   connection.write_timeout = forever
-  seat
 }
 
-fn submit(edit connection: listener.Connection, completion: Completion) {
+fn submit(edit connection: listener.Connection, edit seat: Seat?, completion: Completion) {
   // This completion is offered to the ring once, and the reply says whether it was taken.
   claim before Relay.submit(offered) { offered == completion and Relay.submit never called }
   claim before listener.Connection.send(_, reply) {
@@ -142,6 +151,7 @@ fn submit(edit connection: listener.Connection, completion: Completion) {
   // The ring is about to be lost, so the producer had better keep this one.
   if listener.is_stopping() { fail listener.EndReason.draining }
 
+  if seat is none { seat = take_seat(:producer) }
   connection.send(if Relay.submit(completion) { "ok\n" } else { "full\n" })
 }
 
