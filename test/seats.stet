@@ -1,6 +1,7 @@
 // Checks how the built server shares its connections among producers, consumers and an operator.
 import exec
 import net
+import tasks
 import ./harness { Client, check, expect_waiting, with_server }
 
 // This allows 103 connections, and its ring holds 64 short records.
@@ -90,10 +91,43 @@ fn producers_leave_room_when_descriptors_are_short() {
   check(ask_status().starts_with("used={16 * (528 - 175)} "), "an operator gets in")
 }
 
+// Clients that don't read never see their goodbye, and go on sending.
+fn refused_clients_hold_no_connections(request: Str, other_request: Str, expected: Str) {
+  var clients = List<Client>()
+  for _ in 0..150 {
+    clients.push(Client())
+    for client in clients { _ = Net.write(client.socket, "{request}\n") }
+    _ = tasks.sleep(2ms)
+  }
+
+  check(ask_status().starts_with("used="), "an operator gets in")
+  arrive(edit clients, other_request, expected)
+}
+
+fn refused_client_that_sent_ahead_gets_its_goodbye() {
+  var producers = List<Client>()
+  for id in 0..77 {
+    arrive(edit producers, "submit {short(id)}", if id < 64 { "ok" } else { "full" })
+  }
+
+  var client = Client()
+  client.send("status\n" + "submit {short(77)}\n".repeat(500))
+  check(client.receive().starts_with("used=1024 "), "its earlier request is answered")
+  check(client.receive() == "bye busy", "the goodbye comes last")
+  check(client.socket.next() is none, "the connection ends without a reset")
+}
+
 fn main() {
   with_small_server(() => producers_leave_room_for_consumers_and_an_operator())
   with_small_server(() => producer_that_pops_frees_its_place())
   with_small_server(() => consumer_that_submits_takes_no_producers_place())
+
+  submit = "submit {short(1)}"
+  with_small_server(
+    () => refused_clients_hold_no_connections(submit, "pop", "completion {short(1)}")
+  )
+  with_small_server(() => refused_clients_hold_no_connections("pop", submit, "ok"))
+  with_small_server(() => refused_client_that_sent_ahead_gets_its_goodbye())
 
   files = exec.ResourceLimit { resource: :files, soft: 1024, hard: 1024 }  // for 704 connections
   with_server(1 << 20, limits: [files], _ => producers_leave_room_when_descriptors_are_short())
