@@ -60,11 +60,19 @@ fn producer_that_pops_frees_its_place() {
     check(consumers[id].ask("pop") == "completion {short(id)}", "a producer becomes a consumer")
   }
 
-  for edit consumer in consumers { consumer.send("pop\n") }
-  expect_waiting(77)
+  for ahead, edit consumer in consumers {
+    consumer.send("pop\n")
+    expect_waiting(ahead + 1)
+  }
 
   for id in 1..=25 { arrive(edit producers, "submit {short(id)}", "ok") }
   arrive(edit producers, "submit {short(26)}", "bye busy")
+
+  // A consumer takes its turn a moment after the producer's `ok`.
+  for id in 1..=25 {
+    check(consumers[id - 1].receive() == "completion {short(id)}", "it's served")
+  }
+
   status = ask_status()
   check(status.starts_with("used=0 ") and status.contains(" waiting=52 "), "25 were served")
 }
