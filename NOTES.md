@@ -41,6 +41,8 @@
   other client that stops reading its replies for 60 seconds is disconnected.
 - A client that isn't waiting for a reply gets `bye idle` after 60 seconds of silence.
 - A consumer's connection isn't closed until its system has received all of its completions.
+- A client whose first `submit` or `pop` gets `bye busy` is disconnected at once. If it's still
+  sending, its connection is reset after the goodbye.
 - Only so many consumers at a time may have over 16 KiB of other requests behind a waiting pop: about
   100 for each GiB beyond the ring, and none if the memory limit is under about 90 MiB.
 - A request line is at most 256 bytes, not counting its LF or CR LF. Hex may be in either case, and

@@ -11,6 +11,7 @@ import ./relay { Relay }
 import ./seats { Role, Seat, Seating }
 
 const bad_request = "bye bad-request\n"
+const busy = "bye busy\n"
 const never_woken = tasks.Notify.new()
 
 // `max_connections` is what the memory allows. There may be file descriptors for fewer.
@@ -127,13 +128,36 @@ fn next_line(edit connection: listener.Connection, edit unread: Backlog) -> List
   }
 }
 
-fn take_seat(role: Role) -> Seat {
-  Seating.take_seat(tasks.current_unit(), role) else fail listener.EndReason.full
+// Fails if the client would be past a limit in this role.
+fn take_seat(edit connection: listener.Connection, edit seat: Seat?, role: Role) {
+  is_new = seat is none
+  seat = none  // A producer gives up its seat first, so that it isn't counted twice.
+  seat = Seating.take_seat(tasks.current_unit(), role)
+  if seat is not none { return }
+
+  // A producer's connection closes in the usual way, since a reset could discard an `ok`.
+  if is_new { turn_away(edit connection) }
+  fail listener.EndReason.full
+}
+
+// Says goodbye and closes at once. The listener would keep the connection for seconds if its client
+// went on sending, and enough such clients would fill the room that's been left for others.
+fn turn_away(edit connection: listener.Connection) {
+  connection.flush()
+  _ = Net.write(connection.socket, busy)
+
+  // Closing with unread input would reset the connection, so drop what was sent ahead.
+  var ignored = List<u8>()
+  for _ in 0..backlog.max_size by backlog.small_size {
+    if Net.read_some(connection.socket, edit ignored, backlog.small_size) is not :ok(1..) { break }
+    ignored.clear()
+  }
+
+  Net.close(connection.socket)
 }
 
 fn become_consumer(edit connection: listener.Connection, edit seat: Seat?) {
-  seat = none  // A producer gives up its seat first, so that it isn't counted twice.
-  seat = take_seat(:consumer)
+  take_seat(edit connection, edit seat, :consumer)
 
   // Giving up on a consumer that's slow to read would discard the completions on their way to it.
   connection.write_timeout = forever
@@ -151,7 +175,7 @@ fn submit(edit connection: listener.Connection, edit seat: Seat?, completion: Co
   // The ring is about to be lost, so the producer had better keep this one.
   if listener.is_stopping() { fail listener.EndReason.draining }
 
-  if seat is none { seat = take_seat(:producer) }
+  if seat is none { take_seat(edit connection, edit seat, :producer) }
   connection.send(if Relay.submit(completion) { "ok\n" } else { "full\n" })
 }
 
@@ -250,7 +274,7 @@ fn wait_for_delivery(socket: net.ConnId) {
 pub fn send_goodbye(socket: net.Conn, reason: listener.EndReason) {
   goodbye = match reason {
     :too_long => bad_request
-    :full => "bye busy\n"
+    :full => busy
     :idle => "bye idle\n"
     :draining => "bye stopping\n"
     :stopped(_) | :closed | :aborted => return
