@@ -10,11 +10,12 @@ pub fn check(holds: Bool, what: Str) {
   if not holds { panic("failed: {what}") }
 }
 
-// `memory` is the server's memory limit, in bytes.
+// `memory` is the server's memory limit, in bytes, and `log` is where its log goes.
 pub fn start_server(
   capacity: Int,
   limits: List<exec.ResourceLimit> = [],
   memory: Int? = none,
+  log: exec.Stdio = :inherit,
 ) -> exec.Child {
   program = Env.get("PROGRAM") else panic("PROGRAM isn't set")
   arguments = ["--listen", "127.0.0.1:{server_port().number()}", "--capacity", "{capacity}"]
@@ -25,7 +26,7 @@ pub fn start_server(
 
   :started(server) = exec.start(exec.any_program(program, arguments), exec.Start {
     output: :pipe,
-    error: :inherit,
+    error: log,
     limits,
     env,
   }) else panic("the server didn't start")
