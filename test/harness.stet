@@ -10,15 +10,18 @@ pub fn check(holds: Bool, what: Str) {
   if not holds { panic("failed: {what}") }
 }
 
-// `memory` is the server's memory limit, in bytes, and `log` is where its log goes.
+// `memory` is the server's memory limit, in bytes, and `log` is where its log goes. With a `port` of
+// 0, the system picks one.
 pub fn start_server(
   capacity: Int,
   limits: List<exec.ResourceLimit> = [],
   memory: Int? = none,
   log: exec.Stdio = :inherit,
+  port: Int? = none,
 ) -> exec.Child {
   program = Env.get("PROGRAM") else panic("PROGRAM isn't set")
-  arguments = ["--listen", "127.0.0.1:{server_port().number()}", "--capacity", "{capacity}"]
+  address = "127.0.0.1:{port else server_port().number()}"
+  arguments = ["--listen", address, "--capacity", "{capacity}"]
   var env = List<exec.Variable>()
   if memory is some(bytes) {
     env.push(exec.Variable { name: "STET_MEMORY", value: "{bytes}" })
@@ -53,8 +56,8 @@ fn server_port() -> net.Port { settings.port("PORT") else panic("PORT isn't set"
 
 pub type Client { pub socket: net.Conn, lines: listener.Connection }
 
-pub fn Client.new() -> Client {
-  socket = net.connect("127.0.0.1", server_port())
+pub fn Client.new(port: net.Port? = none) -> Client {
+  socket = net.connect("127.0.0.1", port else server_port())
   lines = listener.wrap_outgoing(socket.id(), 30s)
   Client { socket, lines }
 }

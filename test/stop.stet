@@ -2,28 +2,33 @@
 import exec
 import net
 import tasks
-import ./harness { Client, check, is_listening, start_server }
+import ./harness { Client, check, start_server }
 
 const capacity = 1 << 20
 const long_size = 32
 
-// Starts a server that has accepted `count` long completions.
-fn start_with(count: Int) -> exec.Child {
-  server = start_server(capacity, log: :pipe)
-  check(is_listening(server), "the server starts")
+// Each has a port of its own, since a stop takes seconds and many are tried at once.
+type Server { process: exec.Child, port: net.Port }
 
-  var producer = Client()
+// Starts a server that has accepted `count` long completions.
+fn start_with(count: Int) -> Server {
+  process = start_server(capacity, log: :pipe, port: 0)
+  output = Exec.stream(process, :output)?.next() else panic("failed: the server starts")
+  number = number_in(output.utf8_lossy().lines(), "listening on 127.0.0.1:", "")
+  port = net.Port.of(number else panic("no port")) else panic("a bad port")
+
+  var producer = Client(port)
   for start in 0..count by 100 {
     producer.send(List.filled_by(100, id => "submit {(start + id).hex(64)}\n").join(""))
     for _ in 0..100 { check(producer.receive() == "ok", "there's room") }
   }
 
-  server
+  Server { process, port }
 }
 
 // Returns once the ring has no more than `count` completions left.
-fn await_ring_size(count: Int) {
-  var operator = Client()
+fn await_ring_size(server: Server, count: Int) {
+  var operator = Client(server.port)
   for _ in 0..1000 {
     used = number_in([operator.ask("status").cut(' ').0], "used=", "") else panic("no status")
     if used <= count * long_size { return }
@@ -43,13 +48,13 @@ fn number_in(lines: [Str], before: Str, after: Str) -> Int? {
 // The completions that a server's log gives, or none where it has no such line.
 data Report { in_ring: Int?, on_their_way: Int? }
 
-fn send_sigterm(server: exec.Child) {
-  check(Exec.signal(server, :term, false) is :done, "the signal is sent")
+fn send_sigterm(server: Server) {
+  check(Exec.signal(server.process, :term, false) is :done, "the signal is sent")
 }
 
-fn await_report(server: exec.Child) -> Report {
-  log = read_rest(Exec.stream(server, :error) else panic("no log"))
-  check(Exec.wait(server) is :exited(0), "the server stops cleanly")
+fn await_report(server: Server) -> Report {
+  log = read_rest(Exec.stream(server.process, :error) else panic("no log"))
+  check(Exec.wait(server.process) is :exited(0), "the server stops cleanly")
 
   ring_bytes = number_in(log.lines(), "stopped with ", " bytes still in the ring, which are lost")
   Report {
@@ -62,7 +67,7 @@ fn await_report(server: exec.Child) -> Report {
   }
 }
 
-fn stop(server: exec.Child) -> Report {
+fn stop(server: Server) -> Report {
   send_sigterm(server)
   await_report(server)
 }
@@ -86,16 +91,16 @@ fn pop_again_and_read(consumer: Client) -> Int {
   whole_completions(read_rest(consumer.socket.id()))
 }
 
-fn consumer_with_pops(count: Int) -> Client {
-  var consumer = Client()
+fn consumer_with_pops(server: Server, count: Int) -> Client {
+  var consumer = Client(server.port)
   consumer.send("pop\n".repeat(count))
   consumer
 }
 
 fn paused_consumer_is_reported() {
   server = start_with(3000)
-  consumer = consumer_with_pops(3000)
-  await_ring_size(0)
+  consumer = consumer_with_pops(server, 3000)
+  await_ring_size(server, 0)
 
   count = stop(server).on_their_way else panic("failed: the loss is logged")
   received = pop_again_and_read(consumer)
@@ -104,8 +109,8 @@ fn paused_consumer_is_reported() {
 
 fn consumers_that_are_cut_off_are_reported_together() {
   server = start_with(30_000)
-  consumers = [consumer_with_pops(30_000), consumer_with_pops(30_000)]
-  await_ring_size(27_000)
+  consumers = [consumer_with_pops(server, 30_000), consumer_with_pops(server, 30_000)]
+  await_ring_size(server, 27_000)
 
   report = stop(server)
   in_ring = report.in_ring else panic("failed: the ring's bytes are logged")
@@ -117,15 +122,117 @@ fn consumers_that_are_cut_off_are_reported_together() {
 
 fn completions_that_have_arrived_are_not_reported() {
   server = start_with(100)
-  consumer = consumer_with_pops(100)
-  await_ring_size(0)
+  consumer = consumer_with_pops(server, 100)
+  await_ring_size(server, 0)
 
   check(stop(server) == Report { in_ring: none, on_their_way: none }, "nothing is logged")
   check(whole_completions(read_rest(consumer.socket.id())) == 100, "nothing was lost")
 }
 
+// Only the last consumer has anything on its way, so the others' pops mustn't be in the count.
+fn only_consumers_with_missing_completions_are_counted() {
+  server = start_with(26_000)
+  var reader = consumer_with_pops(server, 20_000)
+  for _ in 0..20_000 {
+    check(reader.receive().starts_with("completion "), "a completion")
+  }
+
+  dead = consumer_with_pops(server, 3000)
+  paused = consumer_with_pops(server, 3000)
+  await_ring_size(server, 0)
+  Net.close(dead.socket)
+
+  count = stop(server).on_their_way else panic("failed: the loss is logged")
+  check(3000 - pop_again_and_read(paused) <= count <= 3000, "{count} is for one consumer")
+}
+
+// ## Every state that a stop can find a consumer in
+
+// Its completions fit in its own system's buffer, in the two systems' buffers, or in neither.
+table Load  | pops: Int {
+  arrived   | 100
+  sent      | 3000
+  backed_up | 20_000
+}
+
+// What it sends after its pops.
+type Sequel = nothing | waiting_pop | nonsense | hang_up | few_statuses | endless_statuses
+
+type Fate = stays_paused | reads_before | reads_during | dies_before | dies_during
+
+fn send_sequel(edit consumer: Client, sequel: Sequel) {
+  match sequel {
+    :nothing => {}
+    :waiting_pop => consumer.send("pop\n")
+    :nonsense => consumer.send("nonsense\n")
+    :hang_up => Net.shutdown(consumer.socket)
+    :few_statuses => consumer.send("status\n".repeat(3000))
+
+    // These go on until the server has stopped reading, because it's stuck in a write.
+    :endless_statuses => while Net.unacked_bytes(consumer.socket) < 16 << 10 {
+      consumer.send("status\n".repeat(1000))
+      _ = tasks.sleep(1ms)
+    }
+  }
+
+  _ = tasks.sleep(200ms)
+}
+
+// Reads no further than its last completion, and returns how many it got.
+fn read_completions(consumer: Client, count: Int) -> Int {
+  size = count * "completion {0.hex(64)}\n".size
+  var bytes = List<u8>()
+  while bytes.size < size {
+    wanted = size - bytes.size
+    if tasks.limit_waits(20s, () => Net.read(consumer.socket, edit bytes, wanted)) is not :ok(_) {
+      break
+    }
+  }
+
+  whole_completions(bytes.utf8_lossy())
+}
+
+fn log_tells_the_truth(load: Load, sequel: Sequel, fate: Fate) {
+  server = start_with(load.pops)
+  var consumer = consumer_with_pops(server, load.pops), operator = Client(server.port), received = 0
+  await_ring_size(server, max(load.pops - Load.sent.pops, 0))
+  send_sequel(edit consumer, sequel)
+  check(operator.ask("status").starts_with("used="), "an operator is connected")
+
+  if fate is :reads_before { received = read_completions(consumer, load.pops) }
+  if fate is :dies_before { Net.close(consumer.socket) }
+
+  send_sigterm(server)
+  check(operator.receive() == "bye stopping", "the stop has begun")
+  _ = tasks.sleep(200ms)
+  if fate is :reads_during { received = read_completions(consumer, load.pops) }
+  if fate is :dies_during { Net.close(consumer.socket) }
+
+  report = await_report(server)
+  if fate is :stays_paused { received = pop_again_and_read(consumer) }
+
+  popped = load.pops - (report.in_ring else 0)
+  count = report.on_their_way else 0
+  what = "{load}, {sequel}, {fate}: {popped} popped, {received} received, {count} reported"
+  has_lost_some = load is not :arrived and fate is :stays_paused | :dies_during
+  check((report.on_their_way is not none) == has_lost_some, "the line is due or not ({what})")
+  check(count <= popped, "no more are reported than were popped ({what})")
+  if fate is not :dies_before | :dies_during {
+    check(received + count >= popped, "every completion is accounted for ({what})")
+  }
+}
+
 fn main() {
+  states = Load.all.flat_map(load => Sequel.all.flat_map(sequel => {
+    Fate.all.map(fate => (load, sequel, fate))
+  }))
+
+  _ = tasks.map(states, max_tasks: 12, ((load, sequel, fate)) => {
+    log_tells_the_truth(load, sequel, fate)
+  })
+
   paused_consumer_is_reported()
   consumers_that_are_cut_off_are_reported_together()
   completions_that_have_arrived_are_not_reported()
+  only_consumers_with_missing_completions_are_counted()
 }
