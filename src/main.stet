@@ -6,6 +6,8 @@ import tasks
 import server/listener
 import ./backlog { PermitPool, Permits }
 import ./budget
+import ./delivery
+import ./ledger { Deliveries, Ledger }
 import ./relay { Relay }
 import ./ring { Capacity, Ring }
 import ./seats { Seating, Seats }
@@ -40,21 +42,29 @@ fn main() {
 
 pub fn serve(address: net.Address, max_connections: Int) {
   listening = talk.options(max_connections)
-  has_listened = with Seating = Seats(Size(listening.effective_max_connections())) {
-    listener.serve(
+  with Seating = Seats(Size(listening.effective_max_connections())), Deliveries = Ledger() {
+    has_listened = listener.serve(
       address.host,
       address.port,
       listening,
       port => Console.line("listening on {address.line_with_port(port)}"),
       connection => talk.handle_connection(edit connection),
       talk.send_goodbye,
+      background: delivery.watch_for_stop,
     )
+    if not has_listened { tasks.quit(1) }
+    log_losses()
   }
+}
 
-  if not has_listened { tasks.quit(1) }
-
+fn log_losses() {
   used = Relay.status().used
   if used > 0 {
     Log.line("stopped with {used} bytes still in the ring, which are lost")
+  }
+
+  count = Deliveries.total()
+  if count > 0 {
+    Log.line("stopped with up to {count} completions on their way to consumers, which may be lost")
   }
 }

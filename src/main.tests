@@ -353,6 +353,38 @@ test "a shutdown accepts nothing more, and logs what's lost" with scenarios {
   })
 }
 
+test "a shutdown logs what it cuts off, unless that consumer had died" with scenarios {
+  count = 2000  // Their lines are more than the simulated network holds.
+  has_died = each(false, true)
+  with_server(capacity: 16 * count, () => {
+    expect send("a", "pop\n".repeat(count)) == ""
+    fill(count)
+    since = checkpoint()
+    simulate(only: [], () => {
+      if has_died { close("a") }
+      send_sigterm()
+    })
+
+    expect since.exit_codes() == [0]
+    expect since.was_logged(" completions on their way to consumers") == not has_died
+  })
+}
+
+test "a shutdown that waits for a consumer still ends in time, with every goodbye" with scenarios {
+  count = 1000  // Their lines are more than its own system holds.
+  with_server(capacity: 16 * count, () => {
+    expect send("a", "pop\n".repeat(count + 1)) == ""
+    fill(count)
+    since = checkpoint()
+    began = Clock.monotonic()
+    send_sigterm()
+    expect Clock.monotonic() - began < 4s and since.exit_codes() == [0]
+    expect receive("producer") == "bye stopping\n"
+    expect since.was_logged(" completions on their way to consumers")
+    expect receive("a") == popped_up_to(count) + "bye stopping\n"
+  })
+}
+
 test "a capacity that's out of range or misaligned is a bad option" with scenarios {
   flags = ["--listen", "127.0.0.1:8090", "--capacity", each("0", "32", "50", "1073741840")]
   scenarios.run(main, autostart: false, settings: flags, () => {

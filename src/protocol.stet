@@ -4,6 +4,7 @@ import ./completion { Completion }
 import ./relay { Status }
 
 pub const max_line_size = 256
+pub const min_completion_line_size = 44  // for a short record, with its LF
 
 pub type Request = submit(Completion) | pop | status
 
@@ -36,6 +37,7 @@ pub fn parse_request(line: [u8]) -> Request? {
 
 pub fn completion_line(completion: Completion) -> Text {
   claim result.bytes == "completion ".bytes + codec.hex_of(completion.to_bytes()) + "\n".bytes
+  claim result.size >= min_completion_line_size
 
   "completion {to_hex(completion)}\n"
 }

@@ -6,6 +6,8 @@ import server/waiters
 import ./backlog { Backlog }
 import ./budget
 import ./completion { Completion }
+import ./delivery
+import ./ledger { Deliveries }
 import ./protocol
 import ./relay { Relay }
 import ./seats { Role, Seat, Seating }
@@ -19,7 +21,7 @@ pub fn options(max_connections: Int) -> listener.Options {
   base = listener.Options {
     files_per_connection: 0,
     memory_per_connection: budget.connection_memory,
-    shutdown_timeout: 4s,
+    shutdown_timeout: delivery.shutdown_timeout,
     queues_new_callers: false,  // That queue would let a burst of consumers in out of order.
     limits: tasks.Limits { cpu: :per_slice(10s), memory: 8 * backlog.max_size },
   }
@@ -33,12 +35,14 @@ pub fn options(max_connections: Int) -> listener.Options {
 pub fn handle_connection(edit connection: listener.Connection) {
   var seat: Seat? = none  // A client has a seat from its first submit or pop on.
   answer_requests(edit connection, edit seat) catch reason {
-    if is_consumer(seat) and reason is not :aborted { wait_for_delivery(connection.socket) }
+    if is_consumer(seat) {
+      delivery.finish(connection.socket, is_aborted: reason is :aborted)
+    }
+
     fail reason
   }
 
-  connection.flush()
-  if is_consumer(seat) { wait_for_delivery(connection.socket) }
+  if is_consumer(seat) { delivery.finish(connection.socket, is_aborted: false) }
 }
 
 fn is_consumer(seat: Seat?) -> Bool { seat?.role is some(:consumer) }
@@ -46,6 +50,7 @@ fn is_consumer(seat: Seat?) -> Bool { seat?.role is some(:consumer) }
 fn answer_requests(edit connection: listener.Connection, edit seat: Seat?) {
   var unread = Backlog.new()
   while answer_request(edit connection, edit unread, edit seat) {}
+  delivery.flush(edit connection)
 }
 
 // Reads one line and replies to it. Returns false if the connection has to close.
@@ -103,6 +108,7 @@ fn answer_request(
     :status => connection.send(protocol.status_line(Relay.status()))
   }
 
+  if is_consumer(seat) and request is not :pop { delivery.follow_reply(edit connection) }
   true
 }
 
@@ -195,6 +201,10 @@ fn pop(edit connection: listener.Connection, edit unread: Backlog) {
   claim after Relay.pop(_) returned some(_) { listener.Connection.send called }
   claim if succeeds { listener.Connection.send.calls.size == 1 }
 
+  // It counts what it took as on its way, once, before a write that could be cut off.
+  claim before listener.Connection.send(_, _) { Deliveries.add.calls.size == 1 }
+  claim Deliveries.add.calls.size == listener.Connection.send.calls.size
+
   connection.flush()
 
   // The line only notices a hang-up by a consumer that has to wait. Without this, the requests that
@@ -202,10 +212,12 @@ fn pop(edit connection: listener.Connection, edit unread: Backlog) {
   if has_hung_up(edit connection) { fail listener.EndReason.closed }
 
   completion = Relay.pop(tasks.current_unit()) else wait_in_line(edit connection, edit unread)
-  connection.send(protocol.completion_line(completion))
+  reply = protocol.completion_line(completion)
+  delivery.begin(connection.socket, reply)
+  connection.send(reply)
 
   // This is now the only copy, so don't hold it back for the replies to later requests.
-  connection.flush()
+  delivery.flush(edit connection)
 }
 
 // TCP holds a hang-up back until the input ahead of it has been read, and `wait_in_queue` would
@@ -250,24 +262,6 @@ fn read_ahead(socket: net.ConnId, edit unread: Backlog) {
 
 fn has_hung_up(edit connection: listener.Connection) -> Bool {
   connection.wait_for(never_woken, 0s, () => false) is :peer_closed
-}
-
-// Waits until the consumer's system has all that it was sent. If the socket were closed sooner, one
-// more request would reset the connection, and discard the completions that hadn't left yet.
-fn wait_for_delivery(socket: net.ConnId) {
-  tasks.cancel_when(
-    () => {
-      while Net.unacked_bytes(socket) > 0 and Net.peek(socket) is not :broken {
-        if listener.is_draining() or tasks.sleep(100ms) is not :woke { return }
-      }
-    },
-    () => {
-      // The consumer may not read until it has finished sending, so take its input and drop it.
-      var ignored = List<u8>()
-      while Net.read(socket, edit ignored, 4096) is :ok(_) { ignored.clear() }
-      _ = tasks.sleep(forever)
-    },
-  )
 }
 
 // Tells the client why its connection is ending, if it can still be told.

@@ -10,8 +10,8 @@ pub fn check(holds: Bool, what: Str) {
   if not holds { panic("failed: {what}") }
 }
 
-// `memory` is the server's memory limit, in bytes, and `log` is where its log goes. With a `port` of
-// 0, the system picks one.
+// `memory` is the server's memory limit, in bytes, and `log` is where its log goes. With a `port`
+// of 0, the system picks one.
 pub fn start_server(
   capacity: Int,
   limits: List<exec.ResourceLimit> = [],

@@ -192,6 +192,11 @@ fn read_completions(consumer: Client, count: Int) -> Int {
   whole_completions(bytes.utf8_lossy())
 }
 
+// A client that's silent, or that never pauses, may not be told until the stop is nearly over.
+fn await_stopping(edit operator: Client) {
+  while operator.ask("status") != "bye stopping" { _ = tasks.sleep(20ms) }
+}
+
 fn log_tells_the_truth(load: Load, sequel: Sequel, fate: Fate) {
   server = start_with(load.pops)
   var consumer = consumer_with_pops(server, load.pops), operator = Client(server.port), received = 0
@@ -203,7 +208,7 @@ fn log_tells_the_truth(load: Load, sequel: Sequel, fate: Fate) {
   if fate is :dies_before { Net.close(consumer.socket) }
 
   send_sigterm(server)
-  check(operator.receive() == "bye stopping", "the stop has begun")
+  await_stopping(edit operator)
   _ = tasks.sleep(200ms)
   if fate is :reads_during { received = read_completions(consumer, load.pops) }
   if fate is :dies_during { Net.close(consumer.socket) }

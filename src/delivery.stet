@@ -1,0 +1,97 @@
+// Follows completions from the ring to their consumers' systems, so that a stop can say how many
+// may be lost.
+import net
+import tasks
+import server/listener
+import ./ledger { Deliveries }
+
+pub const shutdown_timeout = 4s
+
+// The listener resets the sessions that are still running 0.6 s before its timeout.
+const delivery_timeout = shutdown_timeout - 700ms
+
+// Call this just before a completion's line is sent, with no other reply held back.
+pub fn begin(socket: net.ConnId, line: Str) {
+  start = Size(Net.bytes_written(socket))
+  Deliveries.add(socket, start, start + line.size)
+}
+
+// Sends the replies that are held back, and notes how far the writes have got.
+pub fn flush(edit connection: listener.Connection) {
+  connection.flush()
+  Deliveries.note_written(connection.socket, Size(Net.bytes_written(connection.socket)))
+}
+
+// Call this after any other reply to a consumer. Nothing tells how much of a write was sent before
+// a stop cut it off, so replies aren't batched until the completions ahead of them have arrived.
+pub fn follow_reply(edit connection: listener.Connection) {
+  if not Deliveries.has(connection.socket) { return }
+
+  flush(edit connection)
+  _ = update(connection.socket)
+}
+
+// Drops what has arrived from the count, and returns whether this consumer has more on its way.
+fn update(socket: net.ConnId) -> Bool {
+  Deliveries.note_unacked(socket, Size(Net.unacked_bytes(socket)))
+  Deliveries.has(socket)
+}
+
+// Waits until a departing consumer's system has all that it was sent, or a stop runs out of time.
+// If the socket were closed sooner, one more request would reset it, and discard what hadn't left
+// yet.
+pub fn finish(socket: net.ConnId, is_aborted: Bool) {
+  if not is_aborted {
+    wait_while(socket, () => Net.unacked_bytes(socket) > 0 and not listener.is_draining())
+  }
+
+  // It has everything, or it has died.
+  if not listener.is_stopping() {
+    Deliveries.forget(socket)
+    return
+  }
+
+  // A stop may cancel an idle session at once, but what its consumer reads in time isn't lost.
+  time_left = begin_stop() - Clock.monotonic()
+  if time_left > 0s {
+    tasks.uncanceled(time_left, () => wait_while(socket, () => update(socket)))
+  }
+
+  _ = update(socket)
+}
+
+// Also returns if the consumer dies, or the task is canceled.
+fn wait_while(socket: net.ConnId, is_pending: fn() -> Bool) {
+  tasks.cancel_when(
+    () => {
+      while is_pending() and Net.peek(socket) is not :broken {
+        if tasks.sleep(100ms) is not :woke { return }
+      }
+    },
+    () => {
+      // The consumer may not read until it has finished sending, so take its input and drop it.
+      var ignored = List<u8>()
+      while Net.read(socket, edit ignored, 4096) is :ok(_) { ignored.clear() }
+      _ = tasks.sleep(forever)
+    },
+  )
+}
+
+// A session that's stuck in a write doesn't notice the stop until it's cut off.
+pub fn watch_for_stop() {
+  if Signal.wait_for_term() is :stop { _ = begin_stop() }
+}
+
+// Returns the deadline for deliveries. The first call leaves out the consumers that are already
+// dead, whose sessions may not have noticed yet.
+fn begin_stop() -> MonotonicTime {
+  if Deliveries.deadline() is some(deadline) { return deadline }
+
+  deadline = Clock.monotonic() + delivery_timeout
+  Deliveries.set_deadline(deadline)
+  for socket in Deliveries.sockets() {
+    if Net.is_open(socket) and Net.peek(socket) is :broken { Deliveries.forget(socket) }
+  }
+
+  deadline
+}
