@@ -1,19 +1,9 @@
 # Notes
 
 ## Open questions about the spec
-- **Does "popped exactly once" cover a consumer that crashes?** Here a completion counts as popped
-  when it leaves the ring for a consumer's connection. If that consumer dies before it reads the
-  reply, the completion is gone. Acknowledgments would save it, but only by popping it a second
-  time and out of order, which the spec forbids.
-- **Should a consumer that stops reading ever be cut off?** Here it never is, because that would
-  lose the completions on their way to it. Until it reads or dies, it keeps those, which can be as
-  many as the systems' buffers hold, and it keeps one of the consumers' connections.
-- **Must the ring outlast the server?** The spec doesn't mention a disk, so the ring is in memory,
-  and what it holds is lost when the server stops.
-- **What happens when the ring is full?** The completion is refused at once and doesn't count as
-  submitted. The producer isn't blocked, and nothing is overwritten. Refused producers aren't kept
-  in line, so on a ring that stays nearly full, short completions can keep taking the room that a
-  long one needs. The alternative is to block producers, first come, first served.
+- **Should clients that are neither producers nor consumers be limited too?** Here they aren't. So
+  enough clients that only ask for `status`, or that go on sending after `bye bad-request`, can take
+  the connections that are left for others. The alternative is to give them a share of their own.
 
 ## Rules that must always hold
 1. Every completion that was accepted is popped exactly once, unchanged, in the order of acceptance.
@@ -34,12 +24,17 @@
     log, unless its consumer had died.
 
 ## Other rules
+- A completion that `pop` has sent is popped, even if its consumer dies before reading it.
+- A consumer that stops reading is never cut off. Until it reads or dies, it keeps its connection and
+  the completions on their way to it. Any other client that stops reading its replies for 60 seconds
+  is disconnected.
+- The ring isn't saved. What it holds is lost when the server stops.
+- A `submit` on a full ring is refused at once, and keeps no place in line.
 - Padding counts as in use until the long completion behind it is popped.
 - A consumer's place in line is from when the server reads its `pop`. Pops that arrive on different
   connections at almost the same moment may be read in either order.
 - The smallest ring is 48 bytes, because a smaller one could refuse a long completion while empty.
-- A consumer may wait for a completion forever, and may stop reading for any length of time. Any
-  other client that stops reading its replies for 60 seconds is disconnected.
+- A consumer may wait for a completion forever.
 - A client that isn't waiting for a reply gets `bye idle` after 60 seconds of silence.
 - A consumer's connection isn't closed until its system has received all of its completions, unless
   the server stops first.
