@@ -1,16 +1,15 @@
 # Notes
 
 ## Open questions about the spec
-- **Should clients that are neither producers nor consumers be limited too?** Here they aren't. So
-  enough clients that only ask for `status`, or that go on sending after `bye bad-request`, can take
-  the connections that are left for others. The alternative is to give them a share of their own.
+None.
 
 ## Rules that must always hold
 1. Every completion that was accepted is popped exactly once, unchanged, in the order of acceptance.
 2. A consumer never receives padding, or anything else that nobody submitted.
 3. No entry straddles the end of the ring. Padding fills the space up to the end first.
 4. Head and tail are multiples of 16 and inside the ring, and the bytes in use never exceed its size.
-5. A completion is refused as `full` only if there's no room for it, and then nothing changes.
+5. A completion is refused as `full` only if there's no room for it, or a producer is in line ahead
+   of it. The refused record changes nothing in the ring.
 6. Consumers are served first come, first served, and none is left waiting while there's a
    completion for it.
 7. A consumer whose hang-up has reached the server takes no more completions. While it waits, all of
@@ -22,29 +21,47 @@
 11. A client that's turned away changes nothing in the ring.
 12. After a stop, every accepted completion has reached a consumer's system, or is covered by the
     log, unless its consumer had died.
+13. No record is accepted ahead of one that's waiting in line. Until a stop, the first in line is
+    never left waiting while there's room for it.
+14. A record whose `put` got `ok` is popped exactly once, in the order of acceptance. One whose `put`
+    got `full` or a goodbye is never popped.
+15. However many producers wait, and whatever they send ahead, consumers and an operator can get in,
+    and the server doesn't run out of memory. No producer gets `bye busy` for what it sends behind a
+    waiting `put`.
+16. A consumer never waits for room, since it may be the one that has to make it.
 
 ## Other rules
 - A completion that `pop` has sent is popped, even if its consumer dies before reading it.
 - A consumer that stops reading is never cut off. Until it reads or dies, it keeps its connection and
   the completions on their way to it. Any other client that stops reading its replies for 60 seconds
-  is disconnected.
+  is disconnected, even a producer that's in line.
 - The ring isn't saved. What it holds is lost when the server stops.
 - A `submit` on a full ring is refused at once, and keeps no place in line.
+- A producer's place in line, and its time limit, are from when the server starts on its `put`. So
+  each `put` that was sent ahead and has to wait joins the back of the line.
+- A waiting record uses no bytes, and its padding isn't laid until it's accepted.
+- A timed `put` never gets `full` before its time is up, unless it comes from a consumer.
+- A waiting producer leaves the line when the server sees that its connection was reset, but not when
+  it shuts down its sending side.
+- A `pop` behind a waiting `put` is like any other. If its client has shut down its sending side by
+  then, the connection ends there, after the replies to the earlier requests (rule 7).
 - Padding counts as in use until the long completion behind it is popped.
 - A consumer's place in line is from when the server reads its `pop`. Pops that arrive on different
   connections at almost the same moment may be read in either order.
 - The smallest ring is 48 bytes, because a smaller one could refuse a long completion while empty.
-- A consumer may wait for a completion forever.
+- A consumer may wait for a completion forever, and so may a producer for room.
 - A client that isn't waiting for a reply gets `bye idle` after 60 seconds of silence.
 - A consumer's connection isn't closed until its system has received all of its completions, unless
   the server stops first.
-- A client whose first `submit` or `pop` gets `bye busy` is disconnected at once. If it's still
+- A client whose first `submit`, `put` or `pop` gets `bye busy` is disconnected at once. If it's still
   sending, its connection is reset after the goodbye.
+- Clients that are neither producers nor consumers have no limit of their own.
 - Only so many consumers at a time may have over 16 KiB of other requests behind a waiting pop: about
   100 for each GiB beyond the ring, and none if the memory limit is under about 90 MiB.
 - A request line is at most 256 bytes, not counting its LF or CR LF. Hex may be in either case, and
   is sent back in lower case.
-- After SIGTERM, a `submit` gets `bye stopping`, even from a client that's past a limit.
+- After SIGTERM, a `submit` or a `put` gets `bye stopping`, even from a client that's past a limit. So
+  does a `put` that was waiting, and its record isn't counted in the log.
 - A stop waits 3.3 seconds for completions that are on their way, and a silent client's goodbye may
   wait as long. What a consumer's system hasn't acknowledged by then is counted as maybe lost.
 - A consumer that dies after SIGTERM is counted in the log. So is one whose death the server can't
