@@ -8,6 +8,7 @@ import ./backlog { PermitPool, Permits }
 import ./budget
 import ./delivery
 import ./ledger { Deliveries, Ledger }
+import ./line
 import ./relay { Relay }
 import ./ring { Capacity, Ring }
 import ./seats { Seating, Seats }
@@ -16,7 +17,7 @@ import ./talk
 // These two functions, whose claims cover the replies, are the only way in and out of the ring.
 claim never uses Relay.submit except [talk.submit]
 claim never uses Relay.pop except [talk.pop]
-claim never uses Ring.push except [relay.State.submit]
+claim never uses Ring.push except [relay.State.submit, line.Line.admit]
 claim never uses Ring.pop except [relay.State.pop]
 
 // They're only called to answer a request.

@@ -300,16 +300,16 @@ fn status() -> Text { send("operator", "status\n") }
 
 test "the fill level counts padding, and the oldest entry is never padding" with scenarios {
   with_server(() => {
-    expect status() == "used=0 capacity=64 head=0 tail=0 waiting=0 oldest=none\n"
+    expect status() == "used=0 capacity=64 head=0 tail=0 waiting=0 oldest=none blocked=0\n"
     expect submit(short(1)) == "ok\n"
     expect submit(long(2)) == "ok\n"
-    expect status() == "used=48 capacity=64 head=0 tail=48 waiting=0 oldest={short(1)}\n"
+    expect status() == "used=48 capacity=64 head=0 tail=48 waiting=0 oldest={short(1)} blocked=0\n"
 
     expect send("a", "pop\npop\n") == popped(short(1)) + popped(long(2))
     expect submit(long(3)) == "ok\n"
-    expect status() == "used=48 capacity=64 head=48 tail=32 waiting=0 oldest={long(3)}\n"
+    expect status() == "used=48 capacity=64 head=48 tail=32 waiting=0 oldest={long(3)} blocked=0\n"
     expect submit(short(4)) == "ok\n"
-    expect status() == "used=64 capacity=64 head=48 tail=48 waiting=0 oldest={long(3)}\n"
+    expect status() == "used=64 capacity=64 head=48 tail=48 waiting=0 oldest={long(3)} blocked=0\n"
   })
 }
 

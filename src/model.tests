@@ -26,14 +26,41 @@ pub fn Model.pop(edit self) -> T? {
   entry.record
 }
 
-// The ring of records in hex, and the consumers in line for it, first to last.
-pub data RelayModel { ring: Model<Text>, line: List<Int> = [] }
+pub data Put { producer: Int, record: Text }
+
+// The ring of records in hex, and the clients in line for it, first to last.
+pub data RelayModel {
+  ring: Model<Text>,
+  line: List<Int> = [],  // consumers
+  blocked: List<Put> = [],
+  accepted: List<Int> = [],  // producers that are owed an `ok`
+}
 
 pub fn RelayModel.new(capacity: Int) -> RelayModel { RelayModel { ring: Model<Text> { capacity } } }
 
 // Returns the reply.
 pub fn RelayModel.submit(edit self, record: Str) -> Text {
-  if @ring.submit(record, record.size / 2) { "ok\n" } else { "full\n" }
+  if @blocked.is_empty() and @ring.submit(record, record.size / 2) { "ok\n" } else { "full\n" }
+}
+
+pub fn RelayModel.put(edit self, producer: Int, record: Str) {
+  @blocked.push(Put { producer, record })
+  @accept_what_fits()
+}
+
+// Returns the reply to a put whose wait ends now.
+pub fn RelayModel.end_put(edit self, producer: Int) -> Text {
+  reply = if @accepted.has(producer) { "ok\n" } else { "full\n" }
+  @accepted.retain(other => other != producer)
+  @blocked.retain(put => put.producer != producer)
+  @accept_what_fits()
+  reply
+}
+
+fn RelayModel.accept_what_fits(edit self) {
+  while @blocked.first() is some(put) and @ring.submit(put.record, put.record.size / 2) {
+    @accepted.push(@blocked.remove(0).producer)
+  }
 }
 
 // Returns the consumer's reply, or none if it isn't first in line or the ring is empty.
@@ -41,6 +68,7 @@ pub fn RelayModel.serve(edit self, consumer: Int) -> Text? {
   if @line.first() != consumer { return none }
   record = try @ring.pop()
   _ = @line.remove(0)
+  @accept_what_fits()
   "completion {record}\n"
 }
 
@@ -48,5 +76,5 @@ pub fn RelayModel.leave(edit self, consumer: Int) { @line.retain(other => other 
 
 pub fn RelayModel.status(self) -> Text {
   "used={@ring.used()} capacity={@ring.capacity} head={@ring.head} tail={@ring.tail()} "
-    + "waiting={@line.size} oldest={@ring.oldest() else "none"}\n"
+    + "waiting={@line.size} oldest={@ring.oldest() else "none"} blocked={@blocked.size}\n"
 }

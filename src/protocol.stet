@@ -43,9 +43,10 @@ pub fn completion_line(completion: Completion) -> Text {
 }
 
 pub fn status_line(status: Status) -> Text {
-  Status { used, capacity, head, tail, waiting, oldest } = status
+  Status { used, capacity, head, tail, waiting, oldest, blocked } = status
   record = oldest.map(completion => to_hex(completion)) else "none"
-  "used={used} capacity={capacity} head={head} tail={tail} waiting={waiting} oldest={record}\n"
+  "used={used} capacity={capacity} head={head} tail={tail} "
+    + "waiting={waiting} oldest={record} blocked={blocked}\n"
 }
 
 fn to_hex(completion: Completion) -> Text { codec.hex(completion.to_bytes()) }

@@ -1,18 +1,23 @@
-// The state that all connections share: the ring, and the consumers in line for it. It's edited in
+// The state that all connections share: the ring, and the clients in line for it. It's edited in
 // place, since a draft would copy the ring. A panic here would end the server, and lose the ring.
 must not panic
 
 import tasks
 import server/waiters
 import ./completion { Completion }
+import ./line { Line, Waiter }
 import ./ring { Capacity, Ring }
 
 // All consumers wait in one line, under this key.
 pub const consumer_key = "pop"
 
-pub shared port Relay = State { submit, pop, answer_consumer, status }
+pub shared port Relay = State { submit, join, has_accepted, leave, pop, answer_consumer, status }
 
-pub type State { pub readonly ring: Ring, consumers: waiters.Waiters = waiters.Waiters.new() }
+pub type State {
+  pub readonly ring: Ring,
+  producers: Line = Line.new(),
+  consumers: waiters.Waiters = waiters.Waiters.new(),
+}
   claim every method { @ring.capacity() == old @ring.capacity() }
 
 // What an operator sees. The sizes and offsets are in bytes.
@@ -23,7 +28,12 @@ pub data Status {
   tail: Size,
   waiting: Int,
   oldest: Completion?,
+  blocked: Size,
 }
+
+// A producer's place in line. It's given up however the connection ends.
+pub unique type Place { producer: tasks.UnitId, pub readonly turn: tasks.Notify }
+  cleanup Relay.leave(producer)
 
 pub fn new(capacity: Capacity) -> State {
   claim result.ring.capacity() == capacity and result.ring.pending().size == 0
@@ -31,7 +41,7 @@ pub fn new(capacity: Capacity) -> State {
   State { ring: Ring.new(capacity) }
 }
 
-// Returns false if the ring has no room.
+// Returns false if the ring has no room, or a producer is waiting for some.
 pub fn State.submit(edit self, completion: Completion) -> Bool {
   claim @ring.pending()
     == if result { old @ring.pending() + [completion] } else { old @ring.pending() }
@@ -46,7 +56,28 @@ pub fn State.submit(edit self, completion: Completion) -> Bool {
   // Nobody sleeps through a new completion.
   claim if result { has_woken_a_consumer() }
 
-  is_accepted = @ring.push(completion)
+  is_accepted = @producers.size() == 0 and @ring.push(completion)
+  @wake_next_consumer()
+  is_accepted
+}
+
+// Puts a record at the back of the line for room.
+pub fn State.join(edit self, producer: tasks.UnitId, completion: Completion) -> Place {
+  turn = tasks.Notify.new()
+  @producers.join(Waiter { producer, completion, turn })
+  @producers.admit(edit @ring)
+  @wake_next_consumer()
+  Place { producer, turn }
+}
+
+pub fn State.has_accepted(self, producer: tasks.UnitId) -> Bool {
+  @producers.has_accepted(producer)
+}
+
+// Ends a producer's wait, and returns whether its record was accepted. If not, it never will be.
+pub fn State.leave(edit self, producer: tasks.UnitId) -> Bool {
+  is_accepted = @producers.leave(producer)
+  @producers.admit(edit @ring)
   @wake_next_consumer()
   is_accepted
 }
@@ -66,6 +97,7 @@ pub fn State.pop(edit self, consumer: tasks.UnitId) -> Completion? {
   if @consumers.first(consumer_key) is some(front) and front != consumer { return none }
 
   completion = @ring.pop()
+  @producers.admit(edit @ring)
   @wake_next_consumer()
   completion
 }
@@ -86,6 +118,7 @@ pub fn State.status(self) -> Status {
     tail: @ring.tail(),
     waiting: @consumers.count(),
     oldest: @ring.oldest(),
+    blocked: @producers.size(),
   }
 }
 

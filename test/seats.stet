@@ -37,7 +37,7 @@ fn producers_leave_room_for_consumers_and_an_operator() {
   }
 
   check(
-    ask_status() == "used=1024 capacity=1024 head=0 tail=0 waiting=0 oldest={short(1)}",
+    ask_status() == "used=1024 capacity=1024 head=0 tail=0 waiting=0 oldest={short(1)} blocked=0",
     "an operator gets in beside the producers",
   )
 
@@ -45,7 +45,7 @@ fn producers_leave_room_for_consumers_and_an_operator() {
   arrive(edit consumers, "pop", "bye busy")
   arrive(edit producers, "submit {short(121)}", "bye busy")
   check(
-    ask_status() == "used=624 capacity=1024 head=400 tail=0 waiting=0 oldest={short(26)}",
+    ask_status() == "used=624 capacity=1024 head=400 tail=0 waiting=0 oldest={short(26)} blocked=0",
     "an operator gets the last connection, and the refused clients changed nothing",
   )
 

@@ -1,0 +1,54 @@
+import codec
+import ./model { RelayModel }
+import ./protocol
+
+type Producer = Int where 0 <= it < 4
+type Length = short | long
+type Step = submit(Length) | put(Producer, Length) | leave(Producer) | pop
+type SlotCount = Int where 3 <= it <= 6
+
+fn record(id: Int, length: Length) -> Text {
+  id.hex(if length is :short { 32 } else { 64 })
+}
+
+fn completion_of(digits: Str) -> Completion {
+  Completion.from_bytes(codec.from_hex(digits) else panic("not hex")) else panic("not a record")
+}
+
+fn new_session() -> tasks.UnitId {
+  tasks.isolated(() => tasks.current_unit()) catch _ { panic("it was stopped") }
+}
+
+test "the line for room agrees with the model" (slot_count: SlotCount, steps: List<Step>) {
+  sessions = List.filled_by(4, _ => new_session())
+  with Relay = new(16 * slot_count) {
+    var model = RelayModel(16 * slot_count), places = Map<Int, Place>()
+    for id, step in steps {
+      match step {
+        :submit(length) => {
+          digits = record(id, length)
+          expect Relay.submit(completion_of(digits)) == (model.submit(digits) == "ok\n")
+        }
+        :put(producer, length) => if not places.has(producer) {
+          places[producer] = Relay.join(sessions[producer], completion_of(record(id, length)))
+          model.put(producer, record(id, length))
+        }
+        :leave(producer) => {
+          _ = places.swap_remove(producer)
+          _ = model.end_put(producer)
+        }
+        :pop => {
+          model.line = [0]
+          popped = Relay.pop(tasks.current_unit())
+          expect popped.map(completion => protocol.completion_line(completion)) == model.serve(0)
+          model.leave(0)
+        }
+      }
+
+      expect protocol.status_line(Relay.status()) == model.status()
+      for producer, session in sessions {
+        expect Relay.has_accepted(session) == model.accepted.has(producer)
+      }
+    }
+  }
+}
