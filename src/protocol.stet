@@ -6,7 +6,7 @@ import ./relay { Status }
 pub const max_line_size = 256
 pub const min_completion_line_size = 44  // for a short record, with its LF
 
-pub type Request = submit(Completion) | pop | status
+pub type Request = submit(Completion) | put(Completion) | pop | status
 
 pub fn parse_request(line: [u8]) -> Request? {
   // A line is a request only if it has exactly these words.
@@ -28,12 +28,15 @@ pub fn parse_request(line: [u8]) -> Request? {
   }
 
   match (try line.utf8()).words().list() {
-    ["submit", digits] => :submit(try Completion.from_bytes(try codec.from_hex(digits)))
+    ["submit", digits] => :submit(try parse_record(digits))
+    ["put", digits] => :put(try parse_record(digits))
     ["pop"] => :pop
     ["status"] => :status
     else => none
   }
 }
+
+fn parse_record(digits: Str) -> Completion? { Completion.from_bytes(try codec.from_hex(digits)) }
 
 pub fn completion_line(completion: Completion) -> Text {
   claim result.bytes == "completion ".bytes + codec.hex_of(completion.to_bytes()) + "\n".bytes

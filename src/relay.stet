@@ -31,10 +31,6 @@ pub data Status {
   blocked: Size,
 }
 
-// A producer's place in line. It's given up however the connection ends.
-pub unique type Place { producer: tasks.UnitId, pub readonly turn: tasks.Notify }
-  cleanup Relay.leave(producer)
-
 pub fn new(capacity: Capacity) -> State {
   claim result.ring.capacity() == capacity and result.ring.pending().size == 0
 
@@ -61,13 +57,13 @@ pub fn State.submit(edit self, completion: Completion) -> Bool {
   is_accepted
 }
 
-// Puts a record at the back of the line for room.
-pub fn State.join(edit self, producer: tasks.UnitId, completion: Completion) -> Place {
+// Puts a record at the back of the line for room. Returns a key that's woken when its wait is over.
+pub fn State.join(edit self, producer: tasks.UnitId, completion: Completion) -> tasks.Notify {
   turn = tasks.Notify.new()
   @producers.join(Waiter { producer, completion, turn })
   @producers.admit(edit @ring)
   @wake_next_consumer()
-  Place { producer, turn }
+  turn
 }
 
 pub fn State.has_accepted(self, producer: tasks.UnitId) -> Bool {

@@ -22,20 +22,20 @@ fn new_session() -> tasks.UnitId {
 test "the line for room agrees with the model" (slot_count: SlotCount, steps: List<Step>) {
   sessions = List.filled_by(4, _ => new_session())
   with Relay = new(16 * slot_count) {
-    var model = RelayModel(16 * slot_count), places = Map<Int, Place>()
+    var model = RelayModel(16 * slot_count), waiting = Set<Int>()
     for id, step in steps {
       match step {
         :submit(length) => {
           digits = record(id, length)
           expect Relay.submit(completion_of(digits)) == (model.submit(digits) == "ok\n")
         }
-        :put(producer, length) => if not places.has(producer) {
-          places[producer] = Relay.join(sessions[producer], completion_of(record(id, length)))
+        :put(producer, length) => if waiting.add(producer) {
+          _ = Relay.join(sessions[producer], completion_of(record(id, length)))
           model.put(producer, record(id, length))
         }
         :leave(producer) => {
-          _ = places.swap_remove(producer)
-          _ = model.end_put(producer)
+          _ = waiting.swap_remove(producer)
+          expect Relay.leave(sessions[producer]) == (model.end_put(producer) == "ok\n")
         }
         :pop => {
           model.line = [0]

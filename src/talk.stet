@@ -10,6 +10,7 @@ import ./delivery
 import ./ledger { Deliveries }
 import ./protocol
 import ./relay { Relay }
+import ./room
 import ./seats { Role, Seat, Seating }
 
 const bad_request = "bye bad-request\n"
@@ -33,7 +34,7 @@ pub fn options(max_connections: Int) -> listener.Options {
 }
 
 pub fn handle_connection(edit connection: listener.Connection) {
-  var seat: Seat? = none  // A client has a seat from its first submit or pop on.
+  var seat: Seat? = none  // A client has a seat from its first submit, put or pop on.
   answer_requests(edit connection, edit seat) catch reason {
     if is_consumer(seat) {
       delivery.finish(connection.socket, is_aborted: reason is :aborted)
@@ -61,7 +62,7 @@ fn answer_request(
 ) -> Bool {
   // The ring changes only as the line asked, and only once.
   claim next_line.calls.size <= 1 and submit.calls.size <= 1 and pop.calls.size <= 1
-  claim before submit(_, _, completion) {
+  claim before submit(_, _, completion, _) {
     last next_line returned line and protocol.parse_request(line) == :submit(completion)
   }
 
@@ -82,7 +83,7 @@ fn answer_request(
   claim listener.Connection.send.calls.size <= 1
   claim if succeeds {
     last next_line returned line and match protocol.parse_request(line) {
-      some(:submit(_)) => result and submit returned _
+      some(:submit(_) | :put(_)) => result and submit returned _
       some(:pop) => result and pop returned _
       some(:status) => result
         and any Relay.status() returned status { has_sent(protocol.status_line(status)) }
@@ -100,7 +101,8 @@ fn answer_request(
   }
 
   match request {
-    :submit(completion) => submit(edit connection, edit seat, completion)
+    :submit(completion) => submit(edit connection, edit seat, completion, may_wait: false)
+    :put(completion) => submit(edit connection, edit seat, completion, may_wait: true)
     :pop => {
       if not is_consumer(seat) { become_consumer(edit connection, edit seat) }
       pop(edit connection, edit unread)
@@ -169,7 +171,12 @@ fn become_consumer(edit connection: listener.Connection, edit seat: Seat?) {
   connection.write_timeout = forever
 }
 
-fn submit(edit connection: listener.Connection, edit seat: Seat?, completion: Completion) {
+fn submit(
+  edit connection: listener.Connection,
+  edit seat: Seat?,
+  completion: Completion,
+  may_wait: Bool,
+) {
   // This completion is offered to the ring once, and the reply says whether it was taken.
   claim before Relay.submit(offered) { offered == completion and Relay.submit never called }
   claim before listener.Connection.send(_, reply) {
@@ -182,7 +189,11 @@ fn submit(edit connection: listener.Connection, edit seat: Seat?, completion: Co
   if listener.is_stopping() { fail listener.EndReason.draining }
 
   if seat is none { take_seat(edit connection, edit seat, :producer) }
-  connection.send(if Relay.submit(completion) { "ok\n" } else { "full\n" })
+
+  // A consumer never waits for room, since it may be the one that has to make it.
+  is_accepted = Relay.submit(completion)
+    or (may_wait and not is_consumer(seat) and room.wait_in_line(edit connection, completion))
+  connection.send(if is_accepted { "ok\n" } else { "full\n" })
 }
 
 // Sends the next completion, as soon as there's one for this consumer.

@@ -1,0 +1,21 @@
+// A producer's wait for room. Nothing is read from it meanwhile, so TCP slows down one that sends
+// ahead, and that takes none of the server's memory.
+import tasks
+import server/listener
+import ./completion { Completion }
+import ./relay { Relay }
+
+// Takes a producer out of the line if its session ends before its wait does.
+unique type Place { producer: tasks.UnitId } cleanup Relay.leave(producer)
+
+// Puts the record in line, and returns whether the ring accepted it.
+pub fn wait_in_line(edit connection: listener.Connection, completion: Completion) -> Bool {
+  producer = tasks.current_unit()
+  place = Place { producer }
+  turn = Relay.join(producer, completion)
+  connection.flush()
+  _ = turn.wait_until(forever, () => Relay.has_accepted(producer))
+
+  place.cancel_cleanup()
+  Relay.leave(producer)
+}

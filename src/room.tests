@@ -1,0 +1,149 @@
+// Producers wait for room on the real server, with a simulated network and clock.
+import net
+import tasks
+import server/scenarios { wait }
+import ./main
+
+with scenarios
+
+fn with_server(scenario: fn()) {
+  scenarios.run(main.main, settings: ["--listen", "127.0.0.1:8090", "--capacity", "64"], scenario)
+}
+
+// A scene's named connections can't be half closed or reset, so these tests use sockets.
+fn connect() -> net.Conn {
+  net.connect("127.0.0.1", 8090) catch _ { panic("no connection") }
+}
+
+// Returns what arrives within 10 ms.
+fn receive(client: net.Conn) -> Text {
+  var bytes = List<u8>()
+  while tasks.limit_waits(10ms, () => Net.read(client, edit bytes, 1 << 16)) is :ok(_) {}
+  bytes.utf8_lossy()
+}
+
+fn send(client: net.Conn, text: Str) -> Text {
+  expect Net.write(client, text) is :sent
+  receive(client)
+}
+
+fn short(id: Int) -> Text { id.hex(32) }
+
+fn long(id: Int) -> Text { id.hex(32) + (id + 0xe000).hex(32) }
+
+fn puts(records: [Text]) -> Text { records.map(record => "put {record}\n").join("") }
+
+fn popped(records: [Text]) -> Text { records.map(record => "completion {record}\n").join("") }
+
+fn shorts(count: Size) -> List<Text> { List.filled_by(count, index => short(index + 1)) }
+
+// Puts the short records from 1 to `count` into the ring.
+fn fill(count: Size) {
+  expect send(connect(), puts(shorts(count))) == "ok\n".repeat(count)
+}
+
+fn pop(count: Size) -> Text {
+  consumer = connect()
+  List.filled_by(count, _ => send(consumer, "pop\n")).join("")
+}
+
+fn status() -> Text { send(connect(), "status\n") }
+
+// Returns a new producer, which is waiting for its first reply.
+fn blocked_by(requests: Str) -> net.Conn {
+  producer = connect()
+  expect send(producer, requests) == ""
+  producer
+}
+
+test "nobody passes the first in line, even with a record that would fit" {
+  with_server(() => {
+    (a, c) = (connect(), connect())
+    for record in shorts(4) { expect send(a, "put {record}\n") == "ok\n" }
+    expect send(a, "put {long(5)}\n") == ""
+    b = blocked_by("put {short(6)}\n")
+
+    expect pop(1) == popped([short(1)])
+    expect receive(a) == "" and receive(b) == ""
+    expect send(c, "submit {short(7)}\n") == "full\n"
+    expect status() == "used=48 capacity=64 head=16 tail=0 waiting=0 oldest={short(2)} blocked=2\n"
+
+    expect pop(1) == popped([short(2)])
+    expect receive(a) == "ok\n" and receive(b) == ""
+    expect pop(1) == popped([short(3)])
+    expect receive(b) == "ok\n"
+    expect pop(4) == popped([short(4), long(5), short(6)])
+  })
+}
+
+test "a waiting record needs room for its padding, which isn't laid until then" {
+  with_server(() => {
+    fill(3)
+    a = blocked_by("put {long(4)}\n")
+    expect pop(1) == popped([short(1)])
+    expect status() == "used=32 capacity=64 head=16 tail=48 waiting=0 oldest={short(2)} blocked=1\n"
+    expect pop(1) == popped([short(2)])
+    expect receive(a) == "ok\n"
+    expect status() == "used=64 capacity=64 head=32 tail=32 waiting=0 oldest={short(3)} blocked=0\n"
+  })
+}
+
+test "each put that was sent ahead joins the back of the line, and holds no reply back" {
+  with_server(() => {
+    a = connect()
+    expect send(a, puts(shorts(6)) + "status\n") == "ok\n".repeat(4)
+    b = blocked_by("put {short(7)}\n")
+    expect pop(7) == popped([1, 2, 3, 4, 5, 7, 6].map(id => short(id)))
+    expect receive(b) == "ok\n"
+    expect receive(a)
+      == "ok\nok\nused=64 capacity=64 head=48 tail=48 waiting=0 oldest={short(4)} blocked=0\n"
+  })
+}
+
+test "a consumer's put is a submit" {
+  with_server(() => {
+    fill(4)
+    client = connect()
+    expect send(client, "pop\nput {short(5)}\n") == popped([short(1)]) + "ok\n"
+    expect send(client, "put {short(6)}\n") == "full\n"
+    expect status().ends_with(" blocked=0\n")
+  })
+}
+
+test "a producer waits as long as it takes, and isn't idle meanwhile" {
+  next = "put {short(6)}\n"
+  cut = each(0, 10)
+  with_server(() => {
+    fill(4)
+    a = blocked_by("put {short(5)}\n" + next[..cut])
+    wait(2h)
+    expect pop(2) == popped(shorts(2))
+    wait(59s)
+    expect send(a, next[cut..]) == "ok\nok\n"
+    wait(61s)
+    expect receive(a) == "bye idle\n"
+  })
+}
+
+test "a producer that shuts down its sending side keeps its place, and gets its replies" {
+  with_server(() => {
+    fill(4)
+    a = blocked_by(puts([short(5), short(7)]))
+    Net.shutdown(a)
+    b = blocked_by("put {short(6)}\n")
+    wait(2m)
+    expect pop(7) == popped(shorts(7))
+    expect receive(a) == "ok\nok\n" and receive(b) == "ok\n"
+  })
+}
+
+test "a pop behind a waiting put takes nothing once its client has hung up" {
+  with_server(() => {
+    fill(4)
+    a = blocked_by("put {short(5)}\npop\n")
+    Net.shutdown(a)
+    wait(1s)
+    expect pop(5) == popped(shorts(5))
+    expect receive(a) == "ok\n"
+  })
+}
