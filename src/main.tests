@@ -47,6 +47,19 @@ test "a bad line closes the connection, and nothing after it is carried out" wit
     "submit {"g".repeat(32)}",
     "submit {short(1)} {short(2)}",
     "submit {"0".repeat(1000)}",
+    "submit {short(1)} 0",
+    "submit {short(1)} 5",
+    "put",
+    "put 5",
+    "put {"0".repeat(48)}",
+    "put {"g".repeat(32)} 5",
+    "put {short(1)} 3600001",
+    "put {short(1)} 00000005",
+    "put {short(1)} {"9".repeat(30)}",
+    "put {short(1)} -1",
+    "put {short(1)} +5",
+    "put {short(1)} 1.5",
+    "put {short(1)} 5 5",
   )
   with_server(() => {
     reply = write_bytes("a", "{line}\nsubmit {short(1)}\n", 1s)

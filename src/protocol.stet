@@ -6,7 +6,11 @@ import ./relay { Status }
 pub const max_line_size = 256
 pub const min_completion_line_size = 44  // for a short record, with its LF
 
-pub type Request = submit(Completion) | put(Completion) | pop | status
+const max_patience_digits = 7
+const max_patience_ms = 3_600_000
+
+// A put's duration is the longest that it may wait for room.
+pub type Request = submit(Completion) | put(Completion, Duration) | pop | status
 
 pub fn parse_request(line: [u8]) -> Request? {
   // A line is a request only if it has exactly these words.
@@ -29,7 +33,8 @@ pub fn parse_request(line: [u8]) -> Request? {
 
   match (try line.utf8()).words().list() {
     ["submit", digits] => :submit(try parse_record(digits))
-    ["put", digits] => :put(try parse_record(digits))
+    ["put", digits] => :put(try parse_record(digits), forever)
+    ["put", digits, ms] => :put(try parse_record(digits), try parse_patience(ms))
     ["pop"] => :pop
     ["status"] => :status
     else => none
@@ -37,6 +42,12 @@ pub fn parse_request(line: [u8]) -> Request? {
 }
 
 fn parse_record(digits: Str) -> Completion? { Completion.from_bytes(try codec.from_hex(digits)) }
+
+fn parse_patience(digits: Str) -> Duration? {
+  ms = try digits.parse_digits(10)
+  if digits.size > max_patience_digits or ms > max_patience_ms { return none }
+  Duration.from_ms(ms)
+}
 
 pub fn completion_line(completion: Completion) -> Text {
   claim result.bytes == "completion ".bytes + codec.hex_of(completion.to_bytes()) + "\n".bytes

@@ -8,14 +8,25 @@ import ./relay { Relay }
 // Takes a producer out of the line if its session ends before its wait does.
 unique type Place { producer: tasks.UnitId } cleanup Relay.leave(producer)
 
-// Puts the record in line, and returns whether the ring accepted it.
-pub fn wait_in_line(edit connection: listener.Connection, completion: Completion) -> Bool {
+// Puts the record in line, and returns whether the ring accepted it before `patience` ran out.
+pub fn wait_in_line(
+  edit connection: listener.Connection,
+  completion: Completion,
+  patience: Duration,
+) -> Bool {
   producer = tasks.current_unit()
   place = Place { producer }
   turn = Relay.join(producer, completion)
-  connection.flush()
-  _ = turn.wait_until(forever, () => Relay.has_accepted(producer))
+
+  // The time has to run out even if the producer isn't reading its earlier replies.
+  (_, is_accepted) = tasks.all(
+    () => connection.flush(),
+    () => {
+      _ = turn.wait_until(patience, () => Relay.has_accepted(producer))
+      Relay.leave(producer)
+    },
+  )
 
   place.cancel_cleanup()
-  Relay.leave(producer)
+  is_accepted
 }

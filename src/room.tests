@@ -65,7 +65,7 @@ test "nobody passes the first in line, even with a record that would fit" {
 
     expect pop(1) == popped([short(1)])
     expect receive(a) == "" and receive(b) == ""
-    expect send(c, "submit {short(7)}\n") == "full\n"
+    expect send(c, "submit {short(7)}\nput {short(7)} 0\n") == "full\nfull\n"
     expect status() == "used=48 capacity=64 head=16 tail=0 waiting=0 oldest={short(2)} blocked=2\n"
 
     expect pop(1) == popped([short(2)])
@@ -105,7 +105,7 @@ test "a consumer's put is a submit" {
     fill(4)
     client = connect()
     expect send(client, "pop\nput {short(5)}\n") == popped([short(1)]) + "ok\n"
-    expect send(client, "put {short(6)}\n") == "full\n"
+    expect send(client, "put {short(6)}\nput {short(6)} 1000\n") == "full\nfull\n"
     expect status().ends_with(" blocked=0\n")
   })
 }
@@ -145,5 +145,61 @@ test "a pop behind a waiting put takes nothing once its client has hung up" {
     wait(1s)
     expect pop(5) == popped(shorts(5))
     expect receive(a) == "ok\n"
+  })
+}
+
+// ## Time limits
+
+test "when the first in line runs out of time, its record is dropped and the next is accepted" {
+  with_server(() => {
+    fill(3)
+    began = Clock.monotonic()
+    a = blocked_by("put {long(4)} 500\n")
+    b = blocked_by("put {short(5)}\n")
+    expect a.next()?.utf8_lossy() == "full\n"
+    expect 500ms <= Clock.monotonic() - began < 510ms
+    expect receive(b) == "ok\n"
+
+    expect send(a, "put {short(6)} 3600000\n") == ""
+    expect pop(1) == popped([short(1)])
+    expect receive(a) == "ok\n"
+    expect pop(5) == popped([2, 3, 5, 6].map(id => short(id)))
+  })
+}
+
+test "a put's time starts when the one ahead of it is done" {
+  with_server(() => {
+    fill(4)
+    a = blocked_by("put {short(5)} 3600000\nput {short(6)} 0001000\n")
+    wait(1h - 100ms)
+    expect receive(a) == ""
+    wait(1s)
+    expect receive(a) == "full\n"
+    wait(100ms)
+    expect receive(a) == "full\n"
+  })
+}
+
+test "a producer that isn't reading its replies doesn't hold up the line" {
+  is_timed = each(false, true)
+  with_server(() => {
+    fill(3)
+
+    // The network holds the first batch of replies, but not the second, which is ahead of the put.
+    a = connect()
+    put = if is_timed { "put {long(4)} 500\n" } else { "put {long(4)}\n" }
+    for batch in ["status\n".repeat(500), "status\n".repeat(500) + put] {
+      expect Net.write(a, batch) is :sent
+      wait(10ms)
+    }
+
+    b = blocked_by("put {short(5)}\n")
+    expect status().ends_with(" blocked=2\n")
+    if is_timed { wait(500ms) } else { expect pop(3) == popped(shorts(3)) }
+    expect receive(b) == "ok\n"
+
+    replies = receive(a)
+    expect replies.count("used=") == 1000
+    expect replies.ends_with(if is_timed { "\nfull\n" } else { "\nok\n" })
   })
 }

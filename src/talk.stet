@@ -83,7 +83,7 @@ fn answer_request(
   claim listener.Connection.send.calls.size <= 1
   claim if succeeds {
     last next_line returned line and match protocol.parse_request(line) {
-      some(:submit(_) | :put(_)) => result and submit returned _
+      some(:submit(_) | :put(_, _)) => result and submit returned _
       some(:pop) => result and pop returned _
       some(:status) => result
         and any Relay.status() returned status { has_sent(protocol.status_line(status)) }
@@ -101,8 +101,8 @@ fn answer_request(
   }
 
   match request {
-    :submit(completion) => submit(edit connection, edit seat, completion, may_wait: false)
-    :put(completion) => submit(edit connection, edit seat, completion, may_wait: true)
+    :submit(completion) => submit(edit connection, edit seat, completion, patience: 0s)
+    :put(completion, patience) => submit(edit connection, edit seat, completion, patience)
     :pop => {
       if not is_consumer(seat) { become_consumer(edit connection, edit seat) }
       pop(edit connection, edit unread)
@@ -171,11 +171,12 @@ fn become_consumer(edit connection: listener.Connection, edit seat: Seat?) {
   connection.write_timeout = forever
 }
 
+// Carries out a submit or a put. `patience` is the longest that it may wait for room.
 fn submit(
   edit connection: listener.Connection,
   edit seat: Seat?,
   completion: Completion,
-  may_wait: Bool,
+  patience: Duration,
 ) {
   // This completion is offered to the ring once, and the reply says whether it was taken.
   claim before Relay.submit(offered) { offered == completion and Relay.submit never called }
@@ -191,8 +192,9 @@ fn submit(
   if seat is none { take_seat(edit connection, edit seat, :producer) }
 
   // A consumer never waits for room, since it may be the one that has to make it.
+  may_wait = patience > 0s and not is_consumer(seat)
   is_accepted = Relay.submit(completion)
-    or (may_wait and not is_consumer(seat) and room.wait_in_line(edit connection, completion))
+    or (may_wait and room.wait_in_line(edit connection, completion, patience))
   connection.send(if is_accepted { "ok\n" } else { "full\n" })
 }
 
