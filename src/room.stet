@@ -1,5 +1,6 @@
 // A producer's wait for room. Nothing is read from it meanwhile, so TCP slows down one that sends
 // ahead, and that takes none of the server's memory.
+import net
 import tasks
 import server/listener
 import ./completion { Completion }
@@ -7,6 +8,8 @@ import ./relay { Relay }
 
 // Takes a producer out of the line if its session ends before its wait does.
 unique type Place { producer: tasks.UnitId } cleanup Relay.leave(producer)
+
+type Outcome = accepted | timed_out | cut_off
 
 // Puts the record in line, and returns whether the ring accepted it before `patience` ran out.
 pub fn wait_in_line(
@@ -19,14 +22,34 @@ pub fn wait_in_line(
   turn = Relay.join(producer, completion)
 
   // The time has to run out even if the producer isn't reading its earlier replies.
-  (_, is_accepted) = tasks.all(
+  socket = connection.socket
+  (_, outcome) = tasks.all(
     () => connection.flush(),
     () => {
-      _ = turn.wait_until(patience, () => Relay.has_accepted(producer))
-      Relay.leave(producer)
+      ending = tasks.cancel_when(() => await_turn(turn, patience), () => await_reset(socket))
+
+      // The record may have been accepted just as the wait ended for another reason.
+      if Relay.leave(producer) { Outcome.accepted } else { ending }
     },
   )
 
   place.cancel_cleanup()
-  is_accepted
+  match outcome {
+    :accepted => true
+    :timed_out => false
+    :cut_off => fail listener.EndReason.aborted
+  }
+}
+
+fn await_turn(turn: tasks.Notify, patience: Duration) -> Outcome {
+  _ = turn.wait_until(patience, () => Relay.has_accepted(tasks.current_unit()))
+  if tasks.is_canceled() { :cut_off } else { :timed_out }
+}
+
+// Also returns if the task is canceled.
+fn await_reset(socket: net.ConnId) {
+  _ = Net.wait_for_close(socket)
+
+  // That may only have been its sending side, and nothing wakes a task for a later reset.
+  while Net.peek(socket) is not :broken and tasks.sleep(100ms) is :woke {}
 }

@@ -203,3 +203,20 @@ test "a producer that isn't reading its replies doesn't hold up the line" {
     expect replies.ends_with(if is_timed { "\nfull\n" } else { "\nok\n" })
   })
 }
+
+// ## Leaving
+
+test "when the first in line is reset, its record is dropped and the next is accepted" {
+  sent_ahead = each(0, 1000)
+  with_server(() => {
+    fill(3)
+    a = blocked_by(puts([long(4)]) + puts([short(9)]).repeat(sent_ahead))
+    b = blocked_by("put {short(5)}\n")
+    c = blocked_by("put {short(6)}\n")
+    net.reset(a)
+    expect receive(b) == "ok\n"
+    expect status() == "used=64 capacity=64 head=0 tail=0 waiting=0 oldest={short(1)} blocked=1\n"
+    expect pop(6) == popped([1, 2, 3, 5, 6].map(id => short(id)))
+    expect receive(c) == "ok\n"
+  })
+}

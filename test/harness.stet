@@ -96,12 +96,17 @@ pub fn Client.expect_records(edit self, count: Int) {
 }
 
 // Returns once the server has that many consumers waiting.
-pub fn expect_waiting(count: Int) {
+pub fn expect_waiting(count: Int) { await_status("waiting={count}") }
+
+// Returns once the server has that many producers in line.
+pub fn expect_blocked(count: Int) { await_status("blocked={count}") }
+
+fn await_status(field: Str) {
   var operator = Client()
   for _ in 0..1000 {
-    if operator.ask("status").contains(" waiting={count} ") { return }
+    if operator.ask("status").words().has(field) { return }
     _ = tasks.sleep(10ms)
   }
 
-  panic("failed: {count} consumers are waiting")
+  panic("failed: the status has {field}")
 }
