@@ -77,14 +77,9 @@ fn wait_while(socket: net.ConnId, is_pending: fn() -> Bool) {
   )
 }
 
-// A session that's stuck in a write doesn't notice the stop until it's cut off.
-pub fn watch_for_stop() {
-  if Signal.wait_for_term() is :stop { _ = begin_stop() }
-}
-
 // Returns the deadline for deliveries. The first call leaves out the consumers that are already
 // dead, whose sessions may not have noticed yet.
-fn begin_stop() -> MonotonicTime {
+pub fn begin_stop() -> MonotonicTime {
   if Deliveries.deadline() is some(deadline) { return deadline }
 
   deadline = Clock.monotonic() + delivery_timeout

@@ -4,6 +4,7 @@
 must not panic
 
 import tasks
+import server/listener
 import ./completion { Completion }
 import ./ring { Ring }
 
@@ -13,23 +14,40 @@ pub data Waiter { producer: tasks.UnitId, completion: Completion, turn: tasks.No
 pub type Line {
   waiters: Deque<Waiter> = Deque(),
   accepted: Set<tasks.UnitId> = Set(),  // their records are in the ring, and they're yet to be told
+  is_closed: Bool = false,
 }
 
 pub fn Line.new() -> Line { Line {} }
 
 pub fn Line.size(self) -> Size { @waiters.size }
 
-pub fn Line.has_accepted(self, producer: tasks.UnitId) -> Bool { @accepted.has(producer) }
+pub fn Line.is_wait_over(self, producer: tasks.UnitId) -> Bool {
+  @is_closed or @accepted.has(producer)
+}
 
 pub fn Line.join(edit self, waiter: Waiter) { @waiters.push_back(waiter) }
 
 // Moves records from the front of the line into the ring, until one doesn't fit.
 pub fn Line.admit(edit self, edit ring: Ring) {
+  if @waiters.is_empty() { return }
+
+  // A pop may be carried out after SIGTERM, and before the task that watches for it has run.
+  if listener.is_stopping() { @close() }
+  if @is_closed { return }
+
   while @waiters.first() is some(first) and ring.push(first.completion) {
     _ = @accepted.add(first.producer)
     first.turn.wake_all()
     @waiters.pop_front()
   }
+}
+
+// Accepts no more records, since the ring is about to be lost, and tells those who are waiting.
+pub fn Line.close(edit self) {
+  if @is_closed { return }
+
+  @is_closed = true
+  for waiter in @waiters { waiter.turn.wake_all() }
 }
 
 // Ends a producer's wait, and returns whether its record was accepted. If not, it's dropped.

@@ -51,11 +51,19 @@ pub fn serve(address: net.Address, max_connections: Int) {
       port => Console.line("listening on {address.line_with_port(port)}"),
       connection => talk.handle_connection(edit connection),
       talk.send_goodbye,
-      background: delivery.watch_for_stop,
+      background: watch_for_stop,
     )
     if not has_listened { tasks.quit(1) }
     log_losses()
   }
+}
+
+// A session that's waiting for room, or is stuck in a write, doesn't notice the stop by itself.
+fn watch_for_stop() {
+  if Signal.wait_for_term() is not :stop { return }
+
+  Relay.close_line()
+  _ = delivery.begin_stop()
 }
 
 fn log_losses() {

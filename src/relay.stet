@@ -11,7 +11,16 @@ import ./ring { Capacity, Ring }
 // All consumers wait in one line, under this key.
 pub const consumer_key = "pop"
 
-pub shared port Relay = State { submit, join, has_accepted, leave, pop, answer_consumer, status }
+pub shared port Relay = State {
+  submit,
+  join,
+  is_wait_over,
+  leave,
+  close_line,
+  pop,
+  answer_consumer,
+  status,
+}
 
 pub type State {
   pub readonly ring: Ring,
@@ -66,8 +75,8 @@ pub fn State.join(edit self, producer: tasks.UnitId, completion: Completion) -> 
   turn
 }
 
-pub fn State.has_accepted(self, producer: tasks.UnitId) -> Bool {
-  @producers.has_accepted(producer)
+pub fn State.is_wait_over(self, producer: tasks.UnitId) -> Bool {
+  @producers.is_wait_over(producer)
 }
 
 // Ends a producer's wait, and returns whether its record was accepted. If not, it never will be.
@@ -77,6 +86,8 @@ pub fn State.leave(edit self, producer: tasks.UnitId) -> Bool {
   @wake_next_consumer()
   is_accepted
 }
+
+pub fn State.close_line(edit self) { @producers.close() }
 
 // Returns none if the ring is empty, or another consumer is ahead of this one.
 pub fn State.pop(edit self, consumer: tasks.UnitId) -> Completion? {

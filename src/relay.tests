@@ -47,7 +47,7 @@ test "the line for room agrees with the model" (slot_count: SlotCount, steps: Li
 
       expect protocol.status_line(Relay.status()) == model.status()
       for producer, session in sessions {
-        expect Relay.has_accepted(session) == model.accepted.has(producer)
+        expect Relay.is_wait_over(session) == model.accepted.has(producer)
       }
     }
   }

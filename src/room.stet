@@ -9,9 +9,10 @@ import ./relay { Relay }
 // Takes a producer out of the line if its session ends before its wait does.
 unique type Place { producer: tasks.UnitId } cleanup Relay.leave(producer)
 
-type Outcome = accepted | timed_out | cut_off
+type Outcome = accepted | timed_out | stopping | cut_off
 
 // Puts the record in line, and returns whether the ring accepted it before `patience` ran out.
+// It fails if the server stops first, or the connection is reset.
 pub fn wait_in_line(
   edit connection: listener.Connection,
   completion: Completion,
@@ -26,10 +27,10 @@ pub fn wait_in_line(
   (_, outcome) = tasks.all(
     () => connection.flush(),
     () => {
-      ending = tasks.cancel_when(() => await_turn(turn, patience), () => await_reset(socket))
+      otherwise = tasks.cancel_when(() => await_turn(turn, patience), () => await_reset(socket))
 
       // The record may have been accepted just as the wait ended for another reason.
-      if Relay.leave(producer) { Outcome.accepted } else { ending }
+      if Relay.leave(producer) { Outcome.accepted } else { otherwise }
     },
   )
 
@@ -37,12 +38,14 @@ pub fn wait_in_line(
   match outcome {
     :accepted => true
     :timed_out => false
+    :stopping => fail listener.EndReason.draining
     :cut_off => fail listener.EndReason.aborted
   }
 }
 
+// Returns the outcome for a record that turns out not to have been accepted.
 fn await_turn(turn: tasks.Notify, patience: Duration) -> Outcome {
-  _ = turn.wait_until(patience, () => Relay.has_accepted(tasks.current_unit()))
+  if turn.wait_until(patience, () => Relay.is_wait_over(tasks.current_unit())) { return :stopping }
   if tasks.is_canceled() { :cut_off } else { :timed_out }
 }
 

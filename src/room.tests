@@ -1,7 +1,7 @@
 // Producers wait for room on the real server, with a simulated network and clock.
 import net
 import tasks
-import server/scenarios { wait }
+import server/scenarios { checkpoint, send_sigterm, wait }
 import ./main
 
 with scenarios
@@ -218,5 +218,46 @@ test "when the first in line is reset, its record is dropped and the next is acc
     expect status() == "used=64 capacity=64 head=0 tail=0 waiting=0 oldest={short(1)} blocked=1\n"
     expect pop(6) == popped([1, 2, 3, 5, 6].map(id => short(id)))
     expect receive(c) == "ok\n"
+  })
+}
+
+// ## Stopping
+
+test "a stop says goodbye to waiting producers, and doesn't log their records" {
+  with_server(() => {
+    a = connect()
+    expect send(a, puts(shorts(3) + [long(4), short(9)])) == "ok\n".repeat(3)
+    b = blocked_by("put {short(5)} 3600000\n")
+    c = blocked_by("put {short(6)}\n")
+    Net.shutdown(c)
+
+    // The first to go leaves room for the second, which mustn't be accepted.
+    since = checkpoint()
+    began = Clock.monotonic()
+    send_sigterm()
+    expect Clock.monotonic() - began < 4s and since.exit_codes() == [0]
+    for producer in [a.id(), b.id(), c.id()] { expect receive(producer) == "bye stopping\n" }
+    expect since.was_logged("stopped with 48 bytes still in the ring")
+    expect not since.was_logged(" on their way ")
+  })
+}
+
+test "a put that races a stop gets ok exactly if its record went into the ring" {
+  with_server(() => {
+    fill(4)
+    a = blocked_by(puts([short(5), short(6)]))
+    consumer = connect()
+    expect send(consumer, "status\n").ends_with(" blocked=1\n")
+    since = checkpoint()
+    (_, completions) = simulate(only: [], () => tasks.all(send_sigterm, () => {
+      _ = Net.write(consumer, "pop\npop\n")
+      wait(5s)
+      receive(consumer).count("completion ")
+    }))
+
+    replies = receive(a)
+    accepted = replies.count("ok\n")
+    expect replies == "ok\n".repeat(accepted) + "bye stopping\n"
+    expect since.was_logged("stopped with {16 * (4 + accepted - completions)} bytes still in")
   })
 }

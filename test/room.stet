@@ -1,4 +1,5 @@
 // Checks on real sockets that producers wait their turn for room.
+import exec
 import net
 import tasks
 import ./harness { Client, check, expect_blocked, with_server }
@@ -63,7 +64,25 @@ fn reset_producer_leaves_the_line(prelude: Prelude) {
   check(c.receive() == "ok", "the last one is accepted")
 }
 
+// The signal and a pop that makes room reach the server together.
+fn stop_accepts_no_waiting_record(server: exec.Child) {
+  fill(4)
+  var consumer = Client(), a = blocked_by(short(5), 1), b = blocked_by(short(6), 2)
+  check(consumer.ask("status").ends_with(" blocked=2"), "the consumer is connected")
+  send_far_ahead(b)
+
+  check(Exec.signal(server, :stop, false) is :done, "the signal is sent")
+  _ = tasks.sleep(100ms)
+  check(Exec.signal(server, :term, false) is :done, "the signal is sent")
+  consumer.send("pop\n")
+  check(Exec.signal(server, :cont, false) is :done, "the signal is sent")
+
+  check(a.receive() == "bye stopping", "the first in line is told")
+  check(b.receive() == "bye stopping", "so is one that has sent far ahead")
+}
+
 fn main() {
+  with_server(64, server => stop_accepts_no_waiting_record(server))
   for prelude in Prelude.all {
     with_server(64, _ => reset_producer_leaves_the_line(prelude))
   }
