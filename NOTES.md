@@ -42,7 +42,8 @@ None.
 - A waiting record uses no bytes, and its padding isn't laid until it's accepted.
 - A timed `put` never gets `full` before its time is up, unless it comes from a consumer.
 - A waiting producer leaves the line when the server sees that its connection was reset, but not when
-  it shuts down its sending side.
+  it shuts down its sending side. After that, a reset is seen within 0.1 seconds, or as long for each
+  1,000 producers in line.
 - A `pop` behind a waiting `put` is like any other. If its client has shut down its sending side by
   then, the connection ends there, after the replies to the earlier requests (rule 7).
 - Padding counts as in use until the long completion behind it is popped.

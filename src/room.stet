@@ -54,5 +54,8 @@ fn await_reset(socket: net.ConnId) {
   _ = Net.wait_for_close(socket)
 
   // That may only have been its sending side, and nothing wakes a task for a later reset.
-  while Net.peek(socket) is not :broken and tasks.sleep(100ms) is :woke {}
+  while Net.peek(socket) is not :broken and tasks.sleep(time_between_looks()) is :woke {}
 }
+
+// It grows with the line, so that thousands of producers that have died don't keep the server busy.
+fn time_between_looks() -> Duration { max(100ms, 100us * Relay.status().blocked) }
