@@ -63,6 +63,7 @@ None.
   is sent back in lower case.
 - After SIGTERM, a `submit` or a `put` gets `bye stopping`, even from a client that's past a limit. So
   does a `put` that was waiting, and its record isn't counted in the log.
+- A request that reaches the server at almost the same moment as SIGTERM may count as before it.
 - A stop waits 3.3 seconds for completions that are on their way, and a silent client's goodbye may
   wait as long. What a consumer's system hasn't acknowledged by then is counted as maybe lost.
 - A consumer that dies after SIGTERM is counted in the log. So is one whose death the server can't

@@ -64,24 +64,105 @@ fn reset_producer_leaves_the_line(prelude: Prelude) {
   check(c.receive() == "ok", "the last one is accepted")
 }
 
-// The signal and a pop that makes room reach the server together.
+// When the first in line goes, there's room for the second.
 fn stop_accepts_no_waiting_record(server: exec.Child) {
-  fill(4)
-  var consumer = Client(), a = blocked_by(short(5), 1), b = blocked_by(short(6), 2)
-  check(consumer.ask("status").ends_with(" blocked=2"), "the consumer is connected")
+  fill(3)
+  var a = blocked_by(long(4), 1), b = blocked_by(short(5), 2)
   send_far_ahead(b)
 
-  check(Exec.signal(server, :stop, false) is :done, "the signal is sent")
-  _ = tasks.sleep(100ms)
   check(Exec.signal(server, :term, false) is :done, "the signal is sent")
-  consumer.send("pop\n")
-  check(Exec.signal(server, :cont, false) is :done, "the signal is sent")
-
   check(a.receive() == "bye stopping", "the first in line is told")
   check(b.receive() == "bye stopping", "so is one that has sent far ahead")
 }
 
+fn time_never_runs_out_early() {
+  fill(4)
+  var producer = Client()
+  for ms in 1..=30 {
+    began = Clock.monotonic()
+    check(producer.ask("put {short(5)} {ms}") == "full", "the time runs out")
+    check(Clock.monotonic() - began >= Duration.from_ms(ms), "it waited {ms} ms")
+  }
+}
+
+// ## Many producers
+
+// The server allows 103 connections.
+fn waiting_producers_leave_room_for_a_consumer_and_an_operator() {
+  fill(4)
+  var producers = List.filled_by(77, ahead => blocked_by(short(5 + ahead), ahead + 1))
+  var last = Client(), consumer = Client()
+  check(last.ask("put {short(82)}") == "bye busy", "the last producer is refused")
+  expect_blocked(77)
+
+  for id in 1..=81 {
+    check(consumer.ask("pop") == "completion {short(id)}", "the order is kept")
+  }
+
+  for edit producer in producers { check(producer.receive() == "ok", "each is accepted") }
+}
+
+// Each producer's records are numbered from `producer * count`. Every third sends long ones.
+fn streamed_record(id: Int, count: Int) -> Text {
+  if id / count % 3 == 2 { long(id) } else { short(id) }
+}
+
+// Sends its puts without waiting for the replies, which it reads as they come.
+fn stream(producer: Int, count: Size, line_size: Size) {
+  puts = List.filled_by(count, index => {
+    "put {streamed_record(producer * count + index, count)}".pad_end(line_size) + "\n"
+  })
+
+  client = Client()
+  socket = client.socket
+  var replies = List<u8>()
+  _ = tasks.all(
+    () => while Net.read(socket, edit replies, 1 << 16) is :ok(_) {},
+    () => {
+      check(Net.write(socket, puts.join("")) is :sent, "the puts are sent")
+      Net.shutdown(socket)
+    },
+  )
+
+  check(replies == "ok\n".repeat(count), "every put gets ok, and nothing else is sent")
+}
+
+fn drain_streams(producers: Size, count: Size) {
+  expect_blocked(producers)
+  _ = tasks.sleep(2s)
+  var consumer = Client(), next = List.filled_by(producers, producer => producer * count)
+  for _ in 0..producers * count by 100 {
+    consumer.send("pop\n".repeat(100))
+    for _ in 0..100 {
+      reply = consumer.receive()
+      id = reply.trim_prefix("completion ").parse_digits(16) else panic("no id")
+      check(reply == "completion {streamed_record(id, count)}", "a record arrives unchanged")
+      check(id == next[id / count], "each producer's records arrive once, and in order")
+      next[id / count] += 1
+    }
+  }
+
+  check(consumer.ask("status").starts_with("used=0 "), "nothing is left")
+}
+
+fn streams_keep_their_order(producers: Size, count: Size, line_size: Size) {
+  _ = tasks.all(
+    () => tasks.each_index(producers, producer => stream(producer, count, line_size)),
+    () => drain_streams(producers, count),
+  )
+}
+
 fn main() {
+  with_server(64, _ => time_never_runs_out_early())
+  with_server(
+    64,
+    memory: 64 << 20,
+    _ => waiting_producers_leave_room_for_a_consumer_and_an_operator(),
+  )
+  with_server(1024, _ => streams_keep_their_order(3, 40_000, line_size: 0))
+
+  // These are all the producers that it allows, and they send more than twice its memory.
+  with_server(1024, memory: 16 << 20, _ => streams_keep_their_order(18, 8000, line_size: 256))
   with_server(64, server => stop_accepts_no_waiting_record(server))
   for prelude in Prelude.all {
     with_server(64, _ => reset_producer_leaves_the_line(prelude))
