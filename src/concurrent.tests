@@ -48,11 +48,29 @@ fn has_no_wrapped_entry(ring: Ring) -> Bool {
 
 // ## Clients
 
-type Action = submit_short | submit_long | pop | pop_or_hang_up | status
+type Action =
+  | submit_short
+  | submit_long
+  | put_short
+  | put_long
+  | put_or_give_up
+  | pop
+  | pop_or_hang_up
+  | status
+
 type Script = List<Action> where it.size <= 6
 
-// What happens at one instant in the model. A pop is several of these, which share its id.
-type Event = submit(Text) | status | join(Int) | serve(Int) | lose(Int) | leave(Int)
+// What happens at one instant in the model. A pop or a put is several of these, which share its id.
+type Event =
+  | submit(Text)
+  | line_up(Int, Text)
+  | end_put(Int)
+  | status
+  | join(Int)
+  | serve(Int)
+  | lose(Int)
+  | leave(Int)
+
 type Calls = List<Call<Event, Text>>
 
 // A request or a hang-up reaches the server within this time.
@@ -73,10 +91,14 @@ fn await_arrival() -> Text {
 }
 
 // Each record is different, so one that's lost, repeated or out of order shows.
-fn act(client: Str, action: Action, id: Int) -> Calls {
+fn act(client: Str, action: Action, id: Int, is_consumer: Bool = false) -> Calls {
+  (short, long) = (id.hex(32), id.hex(32) + (id + 0xe000).hex(32))
   match action {
-    :submit_short => submit(client, id.hex(32))
-    :submit_long => submit(client, id.hex(32) + (id + 0xe000).hex(32))
+    :submit_short => submit(client, short)
+    :submit_long => submit(client, long)
+    :put_short => put(client, id, short, none, is_consumer)
+    :put_long => put(client, id, long, none, is_consumer)
+    :put_or_give_up => put(client, id, long, sim.one_of([1, 60, 300]), is_consumer)
     :pop => pop(client, id, 50s)
     :pop_or_hang_up => pop_or_hang_up(client, id)
     :status => [during(:status, () => ask(client, "status"))]
@@ -85,6 +107,19 @@ fn act(client: Str, action: Action, id: Int) -> Calls {
 
 fn submit(client: Str, record: Str) -> Calls {
   [during(:submit(record), () => ask(client, "submit {record}"))]
+}
+
+fn put(client: Str, id: Int, record: Str, ms: Int?, is_consumer: Bool) -> Calls {
+  request = if ms is some(limit) { "put {record} {limit}" } else { "put {record}" }
+  if is_consumer { return [during(:submit(record), () => ask(client, request))] }
+
+  (lined_up, ended) = tasks.all(
+    () => during(:line_up(id, record), await_arrival),
+    () => during(:end_put(id), () => ask(client, request)),
+  )
+
+  expect ms is not none or ended.result == "ok\n"
+  [lined_up, ended]
 }
 
 // The pop has to join the line as it arrives, so that a later one can't be put ahead of it.
@@ -117,6 +152,8 @@ fn fits(edit model: RelayModel, call: Call<Event, Text>) -> Bool {
     :submit(record) => return call.result == model.submit(record)
     :status => return call.result == model.status()
     :serve(id) => return model.serve(id) is some(reply) and call.result == reply
+    :end_put(id) => return model.has_put(id) and call.result == model.end_put(id)
+    :line_up(id, record) => model.put(id, record)
     :join(id) => model.line.push(id)
     :lose(id) => _ = model.serve(id)
     :leave(id) => model.leave(id)
@@ -126,34 +163,43 @@ fn fits(edit model: RelayModel, call: Call<Event, Text>) -> Bool {
 }
 
 fn run_script(client: Int, script: Script) -> Calls {
-  var calls: Calls = []
+  var calls: Calls = [], is_consumer = false
   for step, action in script {
     wait(sim.one_of([0s, 0s, 1ms, 60ms, 150ms]))
-    calls.append(act("client-{client}", action, 10 * client + step))
+    calls.append(act("client-{client}", action, 10 * client + step, is_consumer))
+
+    // One that hung up comes back as a new client.
+    if action is :pop | :pop_or_hang_up {
+      is_consumer = calls.last()?.request is not some(:leave(_))
+    }
   }
 
   calls
 }
 
-// Submits a completion whenever the other clients have gone quiet with a consumer still waiting.
-fn feed_waiting_consumers() -> Calls {
+// Submits or pops a completion whenever the other clients have gone quiet with one still waiting.
+fn unblock_clients() -> Calls {
   var calls: Calls = []
   loop {
     wait(5s)
-    if Relay.status().waiting == 0 { return calls }
-    expect Relay.ring.is_empty()  // Nobody is left waiting while there's a completion.
-    calls.append(act("feeder", :submit_long, 100 + calls.size))
+    status = Relay.status()
+    if status.waiting == 0 and status.blocked == 0 { return calls }
+
+    // Nobody is left waiting while there's a completion.
+    expect status.waiting == 0 or Relay.ring.is_empty()
+    id = 100 + calls.size
+    calls.append(act("helper-{id}", if status.waiting > 0 { :submit_long } else { :pop }, id))
   }
 }
 
 fn expect_some_order_explains(scripts: [Script]) {
   with_watched_server(() => {
     set_max_delay(2ms)  // A run of longer delays could add up to more than `arrival_time`.
-    (client_calls, feeder_calls) = simulate(
+    (client_calls, helper_calls) = simulate(
       only: [],
       () => tasks.all(
         () => tasks.map_index(scripts.size, client => run_script(client, scripts[client])),
-        feed_waiting_consumers,
+        unblock_clients,
       ),
     )
 
@@ -162,7 +208,7 @@ fn expect_some_order_explains(scripts: [Script]) {
     while not Relay.ring.is_empty() { last_calls.append(act("last", :pop, 200 + last_calls.size)) }
     last_calls.append(act("last", :status, 0))
 
-    calls = concurrency_check.merge(client_calls + [feeder_calls, last_calls])
+    calls = concurrency_check.merge(client_calls + [helper_calls, last_calls])
     expect calls.all(call => call.result is not none or call.request is :lose(_))
     expect concurrency_check.find_violation(RelayModel(capacity), calls, fits) is none
   })
@@ -183,6 +229,15 @@ test "consumers that come and go at once are served in the order they came" {
     [:pop_or_hang_up, :pop_or_hang_up, :pop],
     [:pop, :pop_or_hang_up, :status, :pop],
     [:status, :submit_short, :status, :submit_long, :submit_long, :status],
+  ])
+}
+
+test "producers that wait, give up and submit at once are accepted in the order they came" {
+  expect_some_order_explains([
+    [:put_long, :put_long, :put_long, :put_long],
+    [:put_short, :put_or_give_up, :put_short, :put_or_give_up, :put_short],
+    [:submit_short, :put_short, :submit_short, :status, :put_long],
+    [:status, :status, :pop, :put_long, :pop, :pop],
   ])
 }
 

@@ -48,6 +48,10 @@ pub fn RelayModel.put(edit self, producer: Int, record: Str) {
   @accept_what_fits()
 }
 
+pub fn RelayModel.has_put(self, producer: Int) -> Bool {
+  @accepted.has(producer) or @blocked.any(put => put.producer == producer)
+}
+
 // Returns the reply to a put whose wait ends now.
 pub fn RelayModel.end_put(edit self, producer: Int) -> Text {
   reply = if @accepted.has(producer) { "ok\n" } else { "full\n" }

@@ -28,7 +28,7 @@ fn hang_up(client: Str) {
   wait(10ms)
 }
 
-type Request = submit | pop
+type Request = submit | put | pop
 
 // What the rules in NOTES.md say of the clients that are connected.
 data Clients { max_connections: Int, producers: List<Int> = [], consumers: List<Int> = [] }
@@ -62,6 +62,8 @@ type MaxConnections = Int where 5 <= it <= 9
 
 data World { clients: Clients, relay: RelayModel, records: Int = 0 }
 
+fn World.is_waiting(self, client: Int) -> Bool { @relay.line.has(client) or @relay.has_put(client) }
+
 fn World.leave(edit self, client: Int) {
   hang_up("client-{client}")
   @clients.remove(client)
@@ -69,11 +71,12 @@ fn World.leave(edit self, client: Int) {
 }
 
 fn World.ask(edit self, client: Int, request: Request) {
-  if @relay.line.has(client) { return }  // It's waiting for its last reply.
+  if @is_waiting(client) { return }
 
   @records += 1
   record = @records.hex(32)
-  reply = send("client-{client}", if request is :pop { "pop\n" } else { "submit {record}\n" })
+  reply =
+    send("client-{client}", if request is :pop { "pop\n" } else { "{request.name} {record}\n" })
   @clients = @clients.after(client, request) else {
     expect reply == "bye busy\n"
     @leave(client)
@@ -83,11 +86,19 @@ fn World.ask(edit self, client: Int, request: Request) {
   if request is :pop {
     @relay.line.push(client)
     expect reply == (@relay.serve(client) else "")
+  } else if request is :put and not @clients.consumers.has(client) {
+    @relay.put(client, record)
+    expect reply == if @relay.accepted.has(client) { @relay.end_put(client) } else { "" }
   } else {
     expect reply == @relay.submit(record)
-    if @relay.line.first() is some(first) {
-      expect @relay.serve(first) == send("client-{first}", "")
-    }
+  }
+
+  if @relay.line.first() is some(first) and @relay.serve(first) is some(completion) {
+    expect send("client-{first}", "") == completion
+  }
+
+  while @relay.accepted.first() is some(producer) {
+    expect send("client-{producer}", "") == @relay.end_put(producer)
   }
 }
 
@@ -101,6 +112,8 @@ test "whoever comes and goes, each kind keeps to its share, and an operator gets
       match step {
         :ask(client, request) => world.ask(client, request)
         :crowd(request) => for client in 0..10 { world.ask(client, request) }
+        // A producer in line stays there, and what it sends isn't read yet.
+        :hang_up(client) | :send_nonsense(client) if world.relay.has_put(client) => {}
         :hang_up(client) => if world.clients.has(client) { world.leave(client) }
         :send_nonsense(client) => {
           _ = send("client-{client}", "nonsense\n")
