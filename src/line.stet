@@ -14,8 +14,10 @@ pub data Waiter { producer: tasks.UnitId, completion: Completion, turn: tasks.No
 pub type Line {
   waiters: Deque<Waiter> = Deque(),
   accepted: Set<tasks.UnitId> = Set(),  // their records are in the ring, and they're yet to be told
-  is_closed: Bool = false,
+  pub readonly is_closed: Bool = false,
 }
+  // Only a stop closes it, and then for good.
+  claim every method except [admit, close] { @is_closed == old @is_closed }
 
 pub fn Line.new() -> Line { Line {} }
 
@@ -25,17 +27,43 @@ pub fn Line.is_wait_over(self, producer: tasks.UnitId) -> Bool {
   @is_closed or @accepted.has(producer)
 }
 
-pub fn Line.join(edit self, waiter: Waiter) { @waiters.push_back(waiter) }
+pub fn Line.join(edit self, waiter: Waiter) {
+  claim @waiting() == old @waiting() + [waiter]
+
+  @waiters.push_back(waiter)
+}
 
 // Moves records from the front of the line into the ring, until one doesn't fit.
 pub fn Line.admit(edit self, edit ring: Ring) {
+  claim @has_moved_up(old @waiting(), old ring.pending(), ring.pending())
+  claim @is_held_up_by(ring)
+  claim ring.capacity() == old ring.capacity()
+
+  // A producer's record counts as accepted exactly if it went into the ring.
+  claim every producer: tasks.UnitId {
+    @has_accepted(producer)
+      == ((old self).has_accepted(producer) or @has_passed(old @waiting(), producer))
+  }
+
+  // Nothing goes in once a stop has begun.
+  claim before Ring.push(_, _) { not old @is_closed and listener.is_stopping returned false }
+  claim @is_closed == (old @is_closed or listener.is_stopping returned true)
+
   if @waiters.is_empty() { return }
 
   // A pop may be carried out after SIGTERM, and before the task that watches for it has run.
   if listener.is_stopping() { @close() }
   if @is_closed { return }
 
+  spec before = self
+  spec pending = ring.pending()
   while @waiters.first() is some(first) and ring.push(first.completion) {
+    invariant @has_moved_up(before.waiting(), pending, ring.pending())
+    invariant every producer: tasks.UnitId {
+      @has_accepted(producer)
+        == (before.has_accepted(producer) or @has_passed(before.waiting(), producer))
+    }
+
     _ = @accepted.add(first.producer)
     first.turn.wake_all()
     @waiters.pop_front()
@@ -44,6 +72,8 @@ pub fn Line.admit(edit self, edit ring: Ring) {
 
 // Accepts no more records, since the ring is about to be lost, and tells those who are waiting.
 pub fn Line.close(edit self) {
+  claim @is_closed
+
   if @is_closed { return }
 
   @is_closed = true
@@ -52,6 +82,12 @@ pub fn Line.close(edit self) {
 
 // Ends a producer's wait, and returns whether its record was accepted. If not, it's dropped.
 pub fn Line.leave(edit self, producer: tasks.UnitId) -> Bool {
+  claim result == (old self).has_accepted(producer)
+  claim @waiting() == if result { old @waiting() } else { without(old @waiting(), producer) }
+  claim every other: tasks.UnitId {
+    @has_accepted(other) == ((old self).has_accepted(other) and other != producer)
+  }
+
   if @accepted.swap_remove(producer) { return true }
 
   for index in 0..@waiters.size {
@@ -62,4 +98,41 @@ pub fn Line.leave(edit self, producer: tasks.UnitId) -> Bool {
   }
 
   false
+}
+
+// ## For the claims
+
+pub spec fn Line.waiting(self) -> [Waiter] { @waiters.items() }
+
+pub spec fn Line.has_accepted(self, producer: tasks.UnitId) -> Bool { @accepted.has(producer) }
+
+// Whether the first in line, if there is one, has a reason to wait.
+pub spec fn Line.is_held_up_by(self, ring: Ring) -> Bool {
+  @is_closed or @waiting().size == 0 or not ring.has_room_for(@waiting()[0].completion)
+}
+
+// Whether this is the line `waiting`, less some at its front whose records were added in order to
+// the ring's completions, taking those from `before` to `after`.
+pub spec fn Line.has_moved_up(
+  self,
+  waiting: [Waiter],
+  before: [Completion],
+  after: [Completion],
+) -> Bool {
+  count = waiting.size - @waiting().size
+  count >= 0
+    and @waiting() == waiting[count..]
+    and after == before + waiting[..count].map(waiter => waiter.completion)
+}
+
+// Whether the producer was among those at the front of `waiting` that have since gone.
+pub spec fn Line.has_passed(self, waiting: [Waiter], producer: tasks.UnitId) -> Bool {
+  any index in 0..waiting.size {
+    index < waiting.size - @waiting().size and waiting[index].producer == producer
+  }
+}
+
+pub spec fn without(waiting: [Waiter], producer: tasks.UnitId) -> [Waiter] {
+  index = waiting.find_where(waiter => waiter.producer == producer) else return waiting
+  waiting[..index] + waiting[index + 1..]
 }

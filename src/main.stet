@@ -11,6 +11,7 @@ import ./ledger { Deliveries, Ledger }
 import ./line
 import ./relay { Relay }
 import ./ring { Capacity, Ring }
+import ./room
 import ./seats { Seating, Seats }
 import ./talk
 
@@ -23,6 +24,16 @@ claim never uses Ring.pop except [relay.State.pop]
 // They're only called to answer a request.
 claim never uses talk.submit except [talk.answer_request]
 claim never uses talk.pop except [talk.answer_request]
+
+// A record only gets into the line for room, and from there into the ring, by way of `talk.submit`.
+claim never uses room.wait_in_line except [talk.submit]
+claim never uses Relay.join except [room.wait_in_line]
+claim never uses Relay.leave except [room.wait_in_line]
+claim never uses line.Line.admit except [relay.State.join, relay.State.leave, relay.State.pop]
+
+// Only a stop closes the line.
+claim never uses line.Line.close except [line.Line.admit, relay.State.close_line]
+claim never uses Relay.close_line except [watch_for_stop]
 
 pub data Options is cli.Cli {
   listen: net.Address,             // where clients connect, as HOST:PORT

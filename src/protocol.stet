@@ -21,14 +21,26 @@ pub fn parse_request(line: [u8]) -> Request? {
       and codec.hex_decoded(words[1]) == completion.to_bytes()
   }
 
+  claim if result is some(:put(completion, patience)) {
+    is_untimed = words.size == 2 and patience == forever
+    is_timed = words.size == 3 and is_patience(words[2], patience)
+    (is_untimed or is_timed)
+      and words[0] == "put"
+      and codec.hex_decoded(words[1]) == completion.to_bytes()
+  }
+
   claim if result is some(:pop) { words.size == 1 and words[0] == "pop" }
   claim if result is some(:status) { words.size == 1 and words[0] == "status" }
 
-  // No well-formed request is refused.
+  // No well-formed request is refused. For a put with a time, that's only tested.
   claim if line == "pop" { result is some(:pop) }
   claim if line == "status" { result is some(:status) }
   claim if line.starts_with("submit ") and is_record(line[7..]) {
     result is some(:submit(completion)) and codec.hex_decoded(line[7..]) == completion.to_bytes()
+  }
+
+  claim if line.starts_with("put ") and is_record(line[4..]) {
+    result is some(:put(completion, _)) and codec.hex_decoded(line[4..]) == completion.to_bytes()
   }
 
   match (try line.utf8()).words().list() {
@@ -70,6 +82,13 @@ fn to_hex(completion: Completion) -> Text { codec.hex(completion.to_bytes()) }
 spec fn is_record(digits: [u8]) -> Bool {
   (digits.size == 32 or digits.size == 64)
     and every digit in digits { digit is '0'..='9' | 'a'..='f' | 'A'..='F' }
+}
+
+spec fn is_patience(digits: [u8], patience: Duration) -> Bool {
+  digits.size <= 7
+    and digits.parse_digits(10) is some(ms)
+    and ms <= 3_600_000
+    and patience == Duration.from_ms(ms)
 }
 
 // Every record is accepted, and a consumer is sent the same digits, in lower case.

@@ -29,6 +29,12 @@ pub type State {
 }
   claim every method { @ring.capacity() == old @ring.capacity() }
 
+  // Until a stop, the first producer in line is never left waiting while there's room for it.
+  claim @producers.is_held_up_by(@ring)
+
+  // So a producer never waits on an empty ring, where no pop could ever help it.
+  claim @producers.is_closed or @producers.size() == 0 or @ring.pending().size > 0
+
 // What an operator sees. The sizes and offsets are in bytes.
 pub data Status {
   used: Size,
@@ -51,12 +57,13 @@ pub fn State.submit(edit self, completion: Completion) -> Bool {
   claim @ring.pending()
     == if result { old @ring.pending() + [completion] } else { old @ring.pending() }
 
-  // It's refused exactly when there's no room, and then the ring is as it was.
-  claim result == (old @ring).has_room_for(completion)
+  // It's refused exactly when there's a line or no room, and then the ring is as it was.
+  claim result == (old @producers.size() == 0 and (old @ring).has_room_for(completion))
   claim result or identical(@ring, old @ring)
+  claim identical(@producers, old @producers)
 
-  // No producer is turned away while there's room for any record and its padding.
-  claim if old @ring.used_bytes() + 48 <= old @ring.capacity() { result }
+  // Until a stop, no producer is turned away while there's room for any record and its padding.
+  claim if old @ring.used_bytes() + 48 <= old @ring.capacity() { result or @producers.is_closed }
 
   // Nobody sleeps through a new completion.
   claim if result { has_woken_a_consumer() }
@@ -68,6 +75,13 @@ pub fn State.submit(edit self, completion: Completion) -> Bool {
 
 // Puts a record at the back of the line for room. Returns a key that's woken when its wait is over.
 pub fn State.join(edit self, producer: tasks.UnitId, completion: Completion) -> tasks.Notify {
+  claim @follows(
+    old self,
+    old @ring.pending(),
+    old @producers.waiting() + [Waiter { producer, completion, turn: result }],
+  )
+  claim if @ring.pending().size > 0 { has_woken_a_consumer() }
+
   turn = tasks.Notify.new()
   @producers.join(Waiter { producer, completion, turn })
   @producers.admit(edit @ring)
@@ -81,13 +95,30 @@ pub fn State.is_wait_over(self, producer: tasks.UnitId) -> Bool {
 
 // Ends a producer's wait, and returns whether its record was accepted. If not, it never will be.
 pub fn State.leave(edit self, producer: tasks.UnitId) -> Bool {
+  spec waiting = old @producers.waiting()
+  spec others = if result { waiting } else { line.without(waiting, producer) }
+  claim result == (old @producers).has_accepted(producer)
+  claim @producers.has_moved_up(others, old @ring.pending(), @ring.pending())
+  claim every other: tasks.UnitId {
+    @producers.has_accepted(other)
+      == ((other != producer and (old @producers).has_accepted(other))
+        or @producers.has_passed(others, other))
+  }
+
+  claim if @ring.pending().size > 0 { has_woken_a_consumer() }
+
   is_accepted = @producers.leave(producer)
   @producers.admit(edit @ring)
   @wake_next_consumer()
   is_accepted
 }
 
-pub fn State.close_line(edit self) { @producers.close() }
+pub fn State.close_line(edit self) {
+  claim @producers.is_closed and @producers.waiting() == old @producers.waiting()
+  claim identical(@ring, old @ring)
+
+  @producers.close()
+}
 
 // Returns none if the ring is empty, or another consumer is ahead of this one.
 pub fn State.pop(edit self, consumer: tasks.UnitId) -> Completion? {
@@ -95,8 +126,10 @@ pub fn State.pop(edit self, consumer: tasks.UnitId) -> Completion? {
   spec first = (old @consumers).first(consumer_key)
   spec is_next = first is none or first == consumer
   claim result == if is_next { (old @ring.pending()).first() } else { none }
-  claim old @ring.pending()
-    == if result is some(popped) { [popped] + @ring.pending() } else { @ring.pending() }
+
+  // It leaves exactly the rest, and behind them any records from the front of the producers' line.
+  spec rest = (old @ring.pending())[if result is none { 0 } else { 1 }..]
+  claim @follows(old self, rest, old @producers.waiting())
 
   // If that leaves a completion, the next consumer can have it.
   claim if result is not none and @ring.pending().size > 0 { has_woken_a_consumer() }
@@ -114,6 +147,7 @@ pub fn State.status(self) -> Status {
   claim result.used == @ring.used_bytes() and result.capacity == @ring.capacity()
   claim result.head == @ring.head() and result.tail == @ring.tail()
   claim any waiters.Waiters.count(_) returned count { result.waiting == count }
+  claim result.blocked == @producers.waiting().size
   claim result.used <= result.capacity
   claim result.head % 16 == 0 and result.head < result.capacity
   claim result.tail % 16 == 0 and result.tail < result.capacity
@@ -130,7 +164,7 @@ pub fn State.status(self) -> Status {
 }
 
 pub fn State.answer_consumer(edit self, query: waiters.Query) -> waiters.Reply {
-  claim identical(@ring, old @ring)
+  claim identical(@ring, old @ring) and identical(@producers, old @producers)
 
   turns = @open_turns()
   @consumers.answer(query, _ => turns)
@@ -146,7 +180,16 @@ fn State.open_turns(self) -> Size {
   if @ring.is_empty() { 0 } else { 1 }
 }
 
-// Whether the line was told that its first consumer may take a turn.
+// Whether the ring and the line are `pending` and `waiting`, after some records have moved from the
+// front of the line into the ring. Just those producers have been accepted since `before`.
+spec fn State.follows(self, before: State, pending: [Completion], waiting: [Waiter]) -> Bool {
+  @producers.has_moved_up(waiting, pending, @ring.pending()) and every producer: tasks.UnitId {
+    @producers.has_accepted(producer)
+      == (before.producers.has_accepted(producer) or @producers.has_passed(waiting, producer))
+  }
+}
+
+// Whether the consumers' line was told that its first consumer may take a turn.
 spec fn has_woken_a_consumer() -> Bool {
   any waiters.Waiters.wake(_, key, turns) returned _ { key == consumer_key and turns == 1 }
 }

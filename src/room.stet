@@ -18,6 +18,12 @@ pub fn wait_in_line(
   completion: Completion,
   patience: Duration,
 ) -> Bool {
+  claim before Relay.join(_, offered) { offered == completion and Relay.join never called }
+
+  // The answer is the line's own. A record that was accepted never leads to a goodbye.
+  claim if succeeds { Relay.leave.calls.size == 1 and Relay.leave returned result }
+  claim if Relay.leave returned true { succeeds or fails :aborted }
+
   producer = tasks.current_unit()
   place = Place { producer }
   turn = Relay.join(producer, completion)

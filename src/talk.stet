@@ -62,8 +62,10 @@ fn answer_request(
 ) -> Bool {
   // The ring changes only as the line asked, and only once.
   claim next_line.calls.size <= 1 and submit.calls.size <= 1 and pop.calls.size <= 1
-  claim before submit(_, _, completion, _) {
-    last next_line returned line and protocol.parse_request(line) == :submit(completion)
+  claim before submit(_, _, completion, patience) {
+    last next_line returned line
+      and (protocol.parse_request(line) == :put(completion, patience)
+        or (protocol.parse_request(line) == :submit(completion) and patience == 0s))
   }
 
   claim before pop(_, _) {
@@ -181,7 +183,19 @@ fn submit(
   // This completion is offered to the ring once, and the reply says whether it was taken.
   claim before Relay.submit(offered) { offered == completion and Relay.submit never called }
   claim before listener.Connection.send(_, reply) {
-    last Relay.submit returned is_accepted and reply == if is_accepted { "ok\n" } else { "full\n" }
+    is_accepted = Relay.submit returned true or room.wait_in_line returned true
+    Relay.submit returned _ and reply == if is_accepted { "ok\n" } else { "full\n" }
+  }
+
+  // If it was refused, it waits once, unless it may not wait or comes from a consumer.
+  spec is_patient = patience > 0s and not is_consumer(old seat)
+  claim room.wait_in_line.calls.size <= 1
+  claim before room.wait_in_line(_, offered, limit) {
+    is_patient and Relay.submit returned false and offered == completion and limit == patience
+  }
+
+  claim before listener.Connection.send(_, _) {
+    not is_patient or Relay.submit returned true or room.wait_in_line returned _
   }
 
   claim if succeeds { listener.Connection.send.calls.size == 1 }
@@ -189,10 +203,10 @@ fn submit(
   // The ring is about to be lost, so the producer had better keep this one.
   if listener.is_stopping() { fail listener.EndReason.draining }
 
-  if seat is none { take_seat(edit connection, edit seat, :producer) }
-
   // A consumer never waits for room, since it may be the one that has to make it.
   may_wait = patience > 0s and not is_consumer(seat)
+  if seat is none { take_seat(edit connection, edit seat, :producer) }
+
   is_accepted = Relay.submit(completion)
     or (may_wait and room.wait_in_line(edit connection, completion, patience))
   connection.send(if is_accepted { "ok\n" } else { "full\n" })
