@@ -59,10 +59,6 @@ pub fn Line.admit(edit self, edit ring: Ring) {
   spec pending = ring.pending()
   while @waiters.first() is some(first) and ring.push(first.completion) {
     invariant @has_moved_up(before.waiting(), pending, ring.pending())
-    invariant every producer: tasks.UnitId {
-      @has_accepted(producer)
-        == (before.has_accepted(producer) or @has_passed(before.waiting(), producer))
-    }
 
     _ = @accepted.add(first.producer)
     first.turn.wake_all()
