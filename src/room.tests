@@ -56,6 +56,18 @@ fn blocked_by(requests: Str) -> net.Conn {
   producer
 }
 
+// Returns a new producer that's in line, and whose session is stuck in a write. The network holds
+// the replies to its first 500 statuses, but not those to the 500 that are just ahead of the put.
+fn blocked_while_not_reading(put: Str) -> net.Conn {
+  producer = connect()
+  for batch in ["status\n".repeat(500), "status\n".repeat(500) + put] {
+    expect Net.write(producer, batch) is :sent
+    wait(10ms)
+  }
+
+  producer
+}
+
 test "nobody passes the first in line, even with a record that would fit" {
   with_server(() => {
     (a, c) = (connect(), connect())
@@ -184,15 +196,8 @@ test "a producer that isn't reading its replies doesn't hold up the line" {
   is_timed = each(false, true)
   with_server(() => {
     fill(3)
-
-    // The network holds the first batch of replies, but not the second, which is ahead of the put.
-    a = connect()
     put = if is_timed { "put {long(4)} 500\n" } else { "put {long(4)}\n" }
-    for batch in ["status\n".repeat(500), "status\n".repeat(500) + put] {
-      expect Net.write(a, batch) is :sent
-      wait(10ms)
-    }
-
+    a = blocked_while_not_reading(put)
     b = blocked_by("put {short(5)}\n")
     expect status().ends_with(" blocked=2\n")
     if is_timed { wait(500ms) } else { expect pop(3) == popped(shorts(3)) }
@@ -259,5 +264,34 @@ test "a put that races a stop gets ok exactly if its record went into the ring" 
     accepted = replies.count("ok\n")
     expect replies == "ok\n".repeat(accepted) + "bye stopping\n"
     expect since.was_logged("stopped with {16 * (4 + accepted - completions)} bytes still in")
+  })
+}
+
+test "a stop logs a record that was accepted from the line, and not the one behind it" {
+  with_server(() => {
+    fill(3)
+    a = blocked_by("put {long(4)}\n")
+    b = blocked_by("put {short(5)}\n")
+    c = blocked_by("put {short(6)}\n")
+    net.reset(a)
+    expect receive(b) == "ok\n"
+
+    since = checkpoint()
+    send_sigterm()
+    expect receive(c) == "bye stopping\n"
+    expect since.was_logged("stopped with 64 bytes still in the ring")
+    expect not since.was_logged(" on their way ")
+  })
+}
+
+test "a stop ends in time even if a waiting producer isn't reading its replies" {
+  with_server(() => {
+    fill(4)
+    _a = blocked_while_not_reading("put {short(5)}\n")
+    expect status().ends_with(" blocked=1\n")
+    since = checkpoint()
+    began = Clock.monotonic()
+    send_sigterm()
+    expect Clock.monotonic() - began < 4s and since.exit_codes() == [0]
   })
 }
