@@ -198,6 +198,7 @@ fn submit(
     not is_patient or Relay.submit returned true or room.wait_in_line returned _
   }
 
+  claim after room.wait_in_line(_, _, _) returned _ { listener.Connection.send called }
   claim if succeeds { listener.Connection.send.calls.size == 1 }
 
   // The ring is about to be lost, so the producer had better keep this one.
