@@ -1,7 +1,10 @@
 # Notes
 
 ## Open questions about the spec
-None.
+- **May a pop for one size pass an older completion of the other size?** The ticket for `pop short`
+  and `pop long` doesn't say, and SPEC.md has completions popped in submission order. So it may not
+  (rule 1). With a short completion ahead of a long one, `pop long` waits until somebody has taken
+  the short one, and a size that nobody asks for holds up the whole ring.
 
 ## Rules that must always hold
 1. Every completion that was accepted is popped exactly once, unchanged, in the order of acceptance.
@@ -10,8 +13,9 @@ None.
 4. Head and tail are multiples of 16 and inside the ring, and the bytes in use never exceed its size.
 5. A completion is refused as `full` only if there's no room for it, or a producer is in line ahead
    of it. The refused record changes nothing in the ring.
-6. Consumers are served first come, first served, and none is left waiting while there's a
-   completion for it.
+6. The oldest completion goes to the consumer that has waited longest of those that can take its
+   size, and none of those is left waiting while it's there. One that's waiting for the other size
+   keeps its place, and holds nobody up.
 7. A consumer whose hang-up has reached the server takes no more completions. While it waits, all of
    its input is read, so its hang-up can't be held back.
 8. A consumer that's slow to read loses nothing by it, unless the server stops first.
@@ -29,8 +33,10 @@ None.
     and the server doesn't run out of memory. No producer gets `bye busy` for what it sends behind a
     waiting `put`.
 16. A consumer never waits for room, since it may be the one that has to make it.
+17. A request for one size is never answered with the other.
 
 ## Other rules
+- `pop short` and `pop long` are pops, so what's said of a `pop` here goes for all three forms.
 - A completion that `pop` has sent is popped, even if its consumer dies before reading it.
 - A consumer that stops reading is never cut off. Until it reads or dies, it keeps its connection and
   the completions on their way to it. Any other client that stops reading its replies for 60 seconds
@@ -57,8 +63,11 @@ None.
 - A client whose first `submit`, `put` or `pop` gets `bye busy` is disconnected at once. If it's still
   sending, its connection is reset after the goodbye.
 - Clients that are neither producers nor consumers have no limit of their own.
-- Only so many consumers at a time may have over 16 KiB of other requests behind a waiting pop: about
-  100 for each GiB beyond the ring, and none if the memory limit is under about 90 MiB.
+- Any number of pops of one form may follow a waiting pop. The order of mixed forms has to be kept
+  (rule 7) in bounded memory (rule 9), so each change of form counts toward the limit on what's sent
+  ahead: one byte after a run of up to 31 pops, and one more each time the run is 128 times as long.
+- Only so many consumers at a time may have over 16 KiB of that limit in use: about 100 for each GiB
+  beyond the ring, and none if the memory limit is under about 90 MiB.
 - A request line is at most 256 bytes, not counting its LF or CR LF. Hex may be in either case, and
   is sent back in lower case.
 - After SIGTERM, a `submit` or a `put` gets `bye stopping`, even from a client that's past a limit. So
