@@ -89,7 +89,8 @@ fn Backlog.rest(self) -> [u8] { @bytes[@start..] }
 fn size_of_leading_pop(input: [u8]) -> Size? {
   end = try input.first_items(protocol.max_line_size + "\r\n".size).find('\n')
   line = without_cr(input[..end])
-  is_pop = line.size <= protocol.max_line_size and protocol.parse_request(line) is some(:pop)
+  is_pop =
+    line.size <= protocol.max_line_size and protocol.parse_request(line) is some(:pop(:plain))
   if is_pop { end + 1 } else { none }
 }
 

@@ -70,7 +70,7 @@ test "a line takes no room exactly when the server would take it for a pop" (
     + (if word is :half_a_pop { "po" } else { word.name })
     + after.map(blank => blank_text(blank)).join("")
   request = line.trim_suffix("\r")
-  is_pop = request.size <= 256 and protocol.parse_request(request) is some(:pop)
+  is_pop = request.size <= 256 and protocol.parse_request(request) is some(:pop(_))
 
   var backlog = Backlog.new()
   backlog.add(line + "\n")

@@ -7,6 +7,20 @@ pub type Block = [u8; block_size]
 // A long completion's second block is its extra status.
 pub type Completion = short(Block) | long(Block, Block)
 
+// The sizes that a pop asks for. A plain one takes either.
+pub type Form = plain | short | long
+
+pub fn Form.takes(self, completion: Completion) -> Bool {
+  spec size = completion.to_bytes().size
+  claim result == (self is :plain or size == if self is :short { 16 } else { 32 })
+
+  match self {
+    :plain => true
+    :short => completion is :short(_)
+    :long => completion is :long(_, _)
+  }
+}
+
 // Returns none unless there are exactly 16 or 32 bytes.
 pub fn Completion.from_bytes(bytes: [u8]) -> Completion? {
   claim (result is not none) == (bytes.size == 16 or bytes.size == 32)

@@ -39,6 +39,12 @@ test "a bad line closes the connection, and nothing after it is carried out" wit
     "",
     "push {short(1)}",
     "pop 1",
+    "pop medium",
+    "pop 16",
+    "pop LONG",
+    "pop short long",
+    "pop plain",
+    "popshort",
     "submit",
     "submit {"0".repeat(30)}",
     "submit {"0".repeat(33)}",
@@ -304,6 +310,69 @@ test "pops with spaces around them don't count against that limit" with scenario
     expect send("a", ("pop".pad_end(256) + "\n").repeat(5000)) == ""
     expect submit(short(1)) == "ok\n"
     expect receive("a") == popped(short(1))
+  })
+}
+
+// ## Pops for one size
+
+test "one connection may mix all three forms" with scenarios {
+  with_server(() => {
+    for record in [short(1), long(2), short(3)] { expect submit(record) == "ok\n" }
+    expect send("p", "pop short\npop long\npop\n")
+      == popped(short(1)) + popped(long(2)) + popped(short(3))
+    expect status() == "used=0 capacity=64 head=0 tail=0 waiting=0 oldest=none blocked=0\n"
+  })
+}
+
+test "a consumer that waits for the other size holds nobody up" with scenarios {
+  with_server(() => {
+    expect submit(short(1)) == "ok\n"
+    expect send("p", "pop long\n") == ""
+    expect status() == "used=16 capacity=64 head=0 tail=16 waiting=1 oldest={short(1)} blocked=0\n"
+    expect send("q", "pop\n") == popped(short(1))
+    expect submit(long(2)) == "ok\n"
+    expect receive("p") == popped(long(2))
+  })
+}
+
+test "a completion goes to the longest waiting of those that can take it" with scenarios {
+  with_server(() => {
+    for (consumer, request) in [("p", "pop long"), ("q", "pop"), ("r", "pop short"), ("t", "pop")] {
+      expect send(consumer, "{request}\n") == ""
+    }
+
+    expect status().contains(" waiting=4 ")
+    for (consumer, record) in [("q", short(1)), ("r", short(2)), ("p", long(3)), ("t", long(4))] {
+      expect submit(record) == "ok\n"
+      expect receive(consumer) == popped(record)
+    }
+  })
+}
+
+test "a pop for one size never passes an older completion of the other" with scenarios {
+  with_server(() => {
+    for record in [short(1), long(2)] { expect submit(record) == "ok\n" }
+    expect send("p", "pop long\n") == ""
+    wait(2h)
+    expect receive("p") == ""
+    expect send_briefly("q", "pop\npop\n") == popped(short(1))
+    expect send_briefly("p", "") == popped(long(2))
+  })
+}
+
+test "a pop for one size ends at a hang-up or a stop, like any other" with scenarios {
+  with_server(() => {
+    expect send("p", "pop long\n") == ""
+    close("p")
+    expect submit(long(1)) == "ok\n"
+    expect send("q", "pop short\n") == ""
+    expect status() == "used=32 capacity=64 head=0 tail=32 waiting=1 oldest={long(1)} blocked=0\n"
+
+    since = checkpoint()
+    send_sigterm()
+    expect receive("q") == "bye stopping\n"
+    expect since.was_logged("stopped with 32 bytes still in the ring")
+    expect not since.was_logged(" on their way ")
   })
 }
 

@@ -1,6 +1,6 @@
 // The lines that clients send and receive. README.md describes them.
 import codec
-import ./completion { Completion }
+import ./completion { Completion, Form }
 import ./relay { Status }
 
 pub const max_line_size = 256
@@ -10,7 +10,7 @@ const max_patience_digits = 7
 const max_patience_ms = 3_600_000
 
 // A put's duration is the longest that it may wait for room.
-pub type Request = submit(Completion) | put(Completion, Duration) | pop | status
+pub type Request = submit(Completion) | put(Completion, Duration) | pop(Form) | status
 
 pub fn parse_request(line: [u8]) -> Request? {
   // A line is a request only if it has exactly these words.
@@ -29,11 +29,21 @@ pub fn parse_request(line: [u8]) -> Request? {
       and codec.hex_decoded(words[1]) == completion.to_bytes()
   }
 
-  claim if result is some(:pop) { words.size == 1 and words[0] == "pop" }
+  claim if result is some(:pop(:plain)) { words.size == 1 and words[0] == "pop" }
+  claim if result is some(:pop(:short)) {
+    words.size == 2 and words[0] == "pop" and words[1] == "short"
+  }
+
+  claim if result is some(:pop(:long)) {
+    words.size == 2 and words[0] == "pop" and words[1] == "long"
+  }
+
   claim if result is some(:status) { words.size == 1 and words[0] == "status" }
 
   // No well-formed request is refused. For a put with a time, that's only tested.
-  claim if line == "pop" { result is some(:pop) }
+  claim if line == "pop" { result is some(:pop(:plain)) }
+  claim if line == "pop short" { result is some(:pop(:short)) }
+  claim if line == "pop long" { result is some(:pop(:long)) }
   claim if line == "status" { result is some(:status) }
   claim if line.starts_with("submit ") and is_record(line[7..]) {
     result is some(:submit(completion)) and codec.hex_decoded(line[7..]) == completion.to_bytes()
@@ -47,7 +57,9 @@ pub fn parse_request(line: [u8]) -> Request? {
     ["submit", digits] => :submit(try parse_record(digits))
     ["put", digits] => :put(try parse_record(digits), forever)
     ["put", digits, ms] => :put(try parse_record(digits), try parse_patience(ms))
-    ["pop"] => :pop
+    ["pop"] => :pop(:plain)
+    ["pop", "short"] => :pop(:short)
+    ["pop", "long"] => :pop(:long)
     ["status"] => :status
     else => none
   }

@@ -4,12 +4,23 @@ must not panic
 
 import tasks
 import server/waiters
-import ./completion { Completion }
+import ./completion { Completion, Form }
 import ./line { Line, Waiter }
 import ./ring { Capacity, Ring }
 
-// All consumers wait in one line, under this key.
-pub const consumer_key = "pop"
+// Consumers wait in a line for each size, under these keys.
+const short_key = "short"
+const long_key = "long"
+
+// The lines only give one count, of their places. So that it's twice the number of consumers, one
+// that wants a single size also waits in a line that's never served.
+pub const keys_per_consumer = 2
+
+pub table keys_for(form: Form) -> [[u8]; keys_per_consumer] {
+  :plain => [short_key, long_key]
+  :short => [short_key, "only short"]
+  :long  => [long_key, "only long"]
+}
 
 pub shared port Relay = State {
   submit,
@@ -66,7 +77,7 @@ pub fn State.submit(edit self, completion: Completion) -> Bool {
   claim if old @ring.used_bytes() + 48 <= old @ring.capacity() { result or @producers.is_closed }
 
   // Nobody sleeps through a new completion.
-  claim if result { has_woken_a_consumer() }
+  claim if result { @has_woken_a_consumer() }
 
   is_accepted = @producers.size() == 0 and @ring.push(completion)
   @wake_next_consumer()
@@ -80,7 +91,7 @@ pub fn State.join(edit self, producer: tasks.UnitId, completion: Completion) -> 
     old @ring.pending(),
     old @producers.waiting() + [Waiter { producer, completion, turn: result }],
   )
-  claim if @ring.pending().size > 0 { has_woken_a_consumer() }
+  claim if @ring.pending().size > 0 { @has_woken_a_consumer() }
 
   turn = tasks.Notify.new()
   @producers.join(Waiter { producer, completion, turn })
@@ -105,7 +116,7 @@ pub fn State.leave(edit self, producer: tasks.UnitId) -> Bool {
         or @producers.has_passed(others, other))
   }
 
-  claim if @ring.pending().size > 0 { has_woken_a_consumer() }
+  claim if @ring.pending().size > 0 { @has_woken_a_consumer() }
 
   is_accepted = @producers.leave(producer)
   @producers.admit(edit @ring)
@@ -120,21 +131,29 @@ pub fn State.close_line(edit self) {
   @producers.close()
 }
 
-// Returns none if the ring is empty, or another consumer is ahead of this one.
-pub fn State.pop(edit self, consumer: tasks.UnitId) -> Completion? {
-  // Only the first in line is served, or a newcomer if there's no line.
-  spec first = (old @consumers).first(consumer_key)
-  spec is_next = first is none or first == consumer
-  claim result == if is_next { (old @ring.pending()).first() } else { none }
+// Returns none if the ring is empty, its oldest completion is of the wrong size, or another
+// consumer is ahead of this one in the line for that size.
+pub fn State.pop(edit self, consumer: tasks.UnitId, form: Form) -> Completion? {
+  // Only the first in line for the oldest completion is served, or a newcomer if there's no line.
+  claim match (old @ring.pending()).first() {
+    some(oldest) => {
+      first = (old @consumers).first(key_of(oldest))
+      is_next = first is none or first == consumer
+      result == if is_next and form.takes(oldest) { oldest } else { none }
+    }
+    none => result is none
+  }
 
   // It leaves exactly the rest, and behind them any records from the front of the producers' line.
   spec rest = (old @ring.pending())[if result is none { 0 } else { 1 }..]
   claim @follows(old self, rest, old @producers.waiting())
 
   // If that leaves a completion, the next consumer can have it.
-  claim if result is not none and @ring.pending().size > 0 { has_woken_a_consumer() }
+  claim if result is not none and @ring.pending().size > 0 { @has_woken_a_consumer() }
 
-  if @consumers.first(consumer_key) is some(front) and front != consumer { return none }
+  oldest = try @ring.oldest()
+  if not form.takes(oldest) { return none }
+  if @consumers.first(key_of(oldest)) is some(front) and front != consumer { return none }
 
   completion = @ring.pop()
   @producers.admit(edit @ring)
@@ -146,7 +165,7 @@ pub fn State.status(self) -> Status {
   claim result.oldest == @ring.pending().first()
   claim result.used == @ring.used_bytes() and result.capacity == @ring.capacity()
   claim result.head == @ring.head() and result.tail == @ring.tail()
-  claim any waiters.Waiters.count(_) returned count { result.waiting == count }
+  claim any waiters.Waiters.count(_) returned count { result.waiting == count / 2 }
   claim result.blocked == @producers.waiting().size
   claim result.used <= result.capacity
   claim result.head % 16 == 0 and result.head < result.capacity
@@ -157,7 +176,7 @@ pub fn State.status(self) -> Status {
     capacity: @ring.capacity(),
     head: @ring.head(),
     tail: @ring.tail(),
-    waiting: @consumers.count(),
+    waiting: @consumers.count() / keys_per_consumer,
     oldest: @ring.oldest(),
     blocked: @producers.size(),
   }
@@ -166,18 +185,27 @@ pub fn State.status(self) -> Status {
 pub fn State.answer_consumer(edit self, query: waiters.Query) -> waiters.Reply {
   claim identical(@ring, old @ring) and identical(@producers, old @producers)
 
-  turns = @open_turns()
-  @consumers.answer(query, _ => turns)
+  oldest = @ring.oldest()
+  @consumers.answer(query, key => open_turns(key, oldest))
 }
 
-fn State.wake_next_consumer(edit self) { @consumers.wake(consumer_key, @open_turns()) }
+fn State.wake_next_consumer(edit self) {
+  oldest = @ring.oldest()
+  @consumers.wake(short_key, open_turns(short_key, oldest))
+  @consumers.wake(long_key, open_turns(long_key, oldest))
+}
 
 // Consumers take their turns one at a time, however many completions there are. If several were
 // woken together, a later one could pop first and get the older completion.
-fn State.open_turns(self) -> Size {
-  claim result == min(@ring.pending().size, 1)
+fn open_turns(key: [u8], oldest: Completion?) -> Size {
+  if oldest is some(completion) and key == key_of(completion) { 1 } else { 0 }
+}
 
-  if @ring.is_empty() { 0 } else { 1 }
+fn key_of(completion: Completion) -> [u8] {
+  // A consumer is in line for a completion exactly if it can take it.
+  claim every form: Form { keys_for(form).has(result) == form.takes(completion) }
+
+  if completion is :short(_) { short_key } else { long_key }
 }
 
 // Whether the ring and the line are `pending` and `waiting`, after some records have moved from the
@@ -189,7 +217,8 @@ spec fn State.follows(self, before: State, pending: [Completion], waiting: [Wait
   }
 }
 
-// Whether the consumers' line was told that its first consumer may take a turn.
-spec fn has_woken_a_consumer() -> Bool {
-  any waiters.Waiters.wake(_, key, turns) returned _ { key == consumer_key and turns == 1 }
+// Whether the line for the oldest completion was told that its first consumer may take a turn.
+spec fn State.has_woken_a_consumer(self) -> Bool {
+  @ring.pending().first() is some(oldest)
+    and any waiters.Waiters.wake(_, key, turns) returned _ { key == key_of(oldest) and turns == 1 }
 }

@@ -39,7 +39,7 @@ test "the line for room agrees with the model" (slot_count: SlotCount, steps: Li
         }
         :pop => {
           model.line = [0]
-          popped = Relay.pop(tasks.current_unit())
+          popped = Relay.pop(tasks.current_unit(), :plain)
           expect popped.map(completion => protocol.completion_line(completion)) == model.serve(0)
           model.leave(0)
         }

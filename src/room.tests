@@ -112,6 +112,16 @@ test "each put that was sent ahead joins the back of the line, and holds no repl
   })
 }
 
+test "pops for one size make room for a waiting producer" {
+  with_server(() => {
+    fill(4)
+    (a, p) = (blocked_by("put {long(5)}\n"), connect())
+    expect send(p, "pop short\npop short\n") == popped(shorts(2))
+    expect receive(a) == "ok\n"
+    expect send(p, "pop short\npop short\npop long\n") == popped([short(3), short(4), long(5)])
+  })
+}
+
 test "a consumer's put is a submit" {
   with_server(() => {
     fill(4)

@@ -5,7 +5,7 @@ import server/listener
 import server/waiters
 import ./backlog { Backlog }
 import ./budget
-import ./completion { Completion }
+import ./completion { Completion, Form }
 import ./delivery
 import ./ledger { Deliveries }
 import ./protocol
@@ -68,8 +68,8 @@ fn answer_request(
         or (protocol.parse_request(line) == :submit(completion) and patience == 0s))
   }
 
-  claim before pop(_, _) {
-    last next_line returned line and protocol.parse_request(line) == :pop
+  claim before pop(_, _, form) {
+    last next_line returned line and protocol.parse_request(line) == :pop(form)
   }
 
   // Only a client that has a seat gets to the ring, and one that's refused a seat doesn't.
@@ -77,7 +77,7 @@ fn answer_request(
     old seat is not none or Seating.take_seat(_, :producer) returned some(_)
   }
 
-  claim before pop(_, _) {
+  claim before pop(_, _, _) {
     is_consumer(old seat) or Seating.take_seat(_, :consumer) returned some(_)
   }
 
@@ -86,7 +86,7 @@ fn answer_request(
   claim if succeeds {
     last next_line returned line and match protocol.parse_request(line) {
       some(:submit(_) | :put(_, _)) => result and submit returned _
-      some(:pop) => result and pop returned _
+      some(:pop(_)) => result and pop returned _
       some(:status) => result
         and any Relay.status() returned status { has_sent(protocol.status_line(status)) }
       none => not result and has_sent(bad_request)
@@ -105,14 +105,14 @@ fn answer_request(
   match request {
     :submit(completion) => submit(edit connection, edit seat, completion, patience: 0s)
     :put(completion, patience) => submit(edit connection, edit seat, completion, patience)
-    :pop => {
+    :pop(form) => {
       if not is_consumer(seat) { become_consumer(edit connection, edit seat) }
-      pop(edit connection, edit unread)
+      pop(edit connection, edit unread, form)
     }
     :status => connection.send(protocol.status_line(Relay.status()))
   }
 
-  if is_consumer(seat) and request is not :pop { delivery.follow_reply(edit connection) }
+  if is_consumer(seat) and request is not :pop(_) { delivery.follow_reply(edit connection) }
   true
 }
 
@@ -214,19 +214,22 @@ fn submit(
 }
 
 // Sends the next completion, as soon as there's one for this consumer.
-fn pop(edit connection: listener.Connection, edit unread: Backlog) {
+fn pop(edit connection: listener.Connection, edit unread: Backlog, form: Form) {
   // It takes one completion at most, and only after it has looked for a hang-up.
-  claim before Relay.pop(_) { last has_hung_up returned false }
-  claim before Relay.pop(_) { not (Relay.pop returned some(_)) }
+  claim before Relay.pop(_, _) { last has_hung_up returned false }
+  claim before Relay.pop(_, _) { not (Relay.pop returned some(_)) }
+
+  // It only asks for the sizes that its consumer did.
+  claim before Relay.pop(_, asked) { asked == form }
 
   // It sends only what it took, and never ends without trying to send that.
   claim before listener.Connection.send(_, line) {
-    any Relay.pop(_) returned popped {
+    any Relay.pop(_, _) returned popped {
       popped is some(completion) and line == protocol.completion_line(completion)
     }
   }
 
-  claim after Relay.pop(_) returned some(_) { listener.Connection.send called }
+  claim after Relay.pop(_, _) returned some(_) { listener.Connection.send called }
   claim if succeeds { listener.Connection.send.calls.size == 1 }
 
   // It counts what it took as on its way, once, before a write that could be cut off.
@@ -239,7 +242,8 @@ fn pop(edit connection: listener.Connection, edit unread: Backlog) {
   // a dead consumer left behind would take completions that nobody reads.
   if has_hung_up(edit connection) { fail listener.EndReason.closed }
 
-  completion = Relay.pop(tasks.current_unit()) else wait_in_line(edit connection, edit unread)
+  completion =
+    Relay.pop(tasks.current_unit(), form) else wait_in_line(edit connection, edit unread, form)
   reply = protocol.completion_line(completion)
   delivery.begin(connection.socket, reply)
   connection.send(reply)
@@ -250,7 +254,11 @@ fn pop(edit connection: listener.Connection, edit unread: Backlog) {
 
 // TCP holds a hang-up back until the input ahead of it has been read, and `wait_in_queue` would
 // stop reading at a fixed size. So it's told to read nothing, and a second task reads everything.
-fn wait_in_line(edit connection: listener.Connection, edit unread: Backlog) -> Completion {
+fn wait_in_line(
+  edit connection: listener.Connection,
+  edit unread: Backlog,
+  form: Form,
+) -> Completion {
   unread.add(connection.buffered())
   connection.skip(connection.buffered_size())
 
@@ -259,11 +267,11 @@ fn wait_in_line(edit connection: listener.Connection, edit unread: Backlog) -> C
     edit unread,
     () => waiters.wait_in_queue(
       edit connection,
-      [relay.consumer_key],
+      relay.keys_for(form),
       forever,
-      waiters.WaitOptions { read_ahead_bytes: 0 },
+      waiters.WaitOptions { read_ahead_bytes: 0, max_keys: relay.keys_per_consumer },
       query => Relay.answer_consumer(query),
-      _ => Relay.pop(tasks.current_unit()),
+      _ => Relay.pop(tasks.current_unit(), form),
     ),
     input => read_ahead(socket, edit input),
   ) catch reason {
