@@ -26,6 +26,7 @@ pub shared port Relay = State {
   submit,
   join,
   is_wait_over,
+  blocked,
   leave,
   close_line,
   pop,
@@ -103,6 +104,9 @@ pub fn State.join(edit self, producer: tasks.UnitId, completion: Completion) -> 
 pub fn State.is_wait_over(self, producer: tasks.UnitId) -> Bool {
   @producers.is_wait_over(producer)
 }
+
+// How many producers are in line. `status` is slower, since it has to count the consumers.
+pub fn State.blocked(self) -> Size { @producers.size() }
 
 // Ends a producer's wait, and returns whether its record was accepted. If not, it never will be.
 pub fn State.leave(edit self, producer: tasks.UnitId) -> Bool {

@@ -64,4 +64,4 @@ fn await_reset(socket: net.ConnId) {
 }
 
 // It grows with the line, so that thousands of producers that have died don't keep the server busy.
-fn time_between_looks() -> Duration { max(100ms, 100us * Relay.status().blocked) }
+fn time_between_looks() -> Duration { max(100ms, 100us * Relay.blocked()) }
