@@ -1,6 +1,7 @@
 // The requests that a consumer sends while it waits, which have to be read to find a hang-up behind
 // them. Pops at the front are only counted, so any number of them can be kept.
 import tasks
+import ./byte_queue { ByteQueue }
 import ./protocol
 
 // The most that's kept from the first request on that isn't a pop.
@@ -25,27 +26,24 @@ pub fn PermitPool.give_back(edit self, holder: tasks.UnitId) { _ = @holders.swap
 
 pub type Backlog {
   pops: Int = 0,
-  bytes: List<u8> = [],  // the input behind those pops, from `start` on
-  start: Size = 0,
+  input: ByteQueue = ByteQueue.new(),  // what's behind those pops
   permit: Permit? = none,
-} where start <= bytes.size
-  // It never keeps more of the input that's been dealt with than of the input that's left.
-  claim @start <= @bytes.size - @start
+}
 
 pub fn Backlog.new() -> Backlog { Backlog {} }
 
-pub fn Backlog.is_empty(self) -> Bool { @pops == 0 and @rest().is_empty() }
+pub fn Backlog.is_empty(self) -> Bool { @pops == 0 and @input.rest().is_empty() }
 
 // The bytes that it keeps, which leaves out the pops that it has counted.
-pub fn Backlog.size(self) -> Size { @rest().size }
+pub fn Backlog.size(self) -> Size { @input.size() }
 
 pub fn Backlog.is_too_large(self) -> Bool {
   @size() > (if @permit is none { small_size } else { max_size })
 }
 
 pub fn Backlog.add(edit self, input: [u8]) {
-  @bytes.extend(input)
-  while size_of_leading_pop(@rest()) is some(size) {
+  @input.add(input)
+  while size_of_leading_pop(@input.rest()) is some(size) {
     @drop_front(size)
     @pops += 1
   }
@@ -62,28 +60,16 @@ pub fn Backlog.take_line(edit self) -> List<u8>? {
     return copy "pop".bytes
   }
 
-  text = @rest()[..try @rest().find('\n')]
+  text = @input.rest()[..try @input.rest().find('\n')]
   line = copy without_cr(text)
   @drop_front(text.size + 1)
   line
 }
 
 fn Backlog.drop_front(edit self, count: Size) {
-  require count <= @size()
-
-  // Freeing what's been dropped copies the rest, so wait until that's the smaller part.
-  end = @start + count
-  if end <= @bytes.size - end {
-    @start = end
-  } else {
-    @start = 0
-    @bytes = copy @bytes[end..]
-  }
-
+  @input.drop_front(count)
   if @size() <= small_size { @permit = none }
 }
-
-fn Backlog.rest(self) -> [u8] { @bytes[@start..] }
 
 // Returns the size of the first line with its ending, if it's whole and is a pop.
 fn size_of_leading_pop(input: [u8]) -> Size? {

@@ -46,7 +46,7 @@ test "a backlog doesn't keep the lines that were taken, even if it's never empty
     expect backlog.take_line() is not none
   }
 
-  expect backlog.bytes.size < 100
+  expect backlog.input.bytes.size < 100
 }
 
 type Blank = space | tab | cr | many_spaces
