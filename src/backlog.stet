@@ -1,10 +1,12 @@
 // The requests that a consumer sends while it waits, which have to be read to find a hang-up behind
-// them. Pops at the front are only counted, so any number of them can be kept.
+// them. Pops at the front are only counted, so any number of one form can be kept.
 import tasks
 import ./byte_queue { ByteQueue }
+import ./completion { Form }
+import ./pop_queue { PopQueue }
 import ./protocol
 
-// The most that's kept from the first request on that isn't a pop.
+// The most that's kept: the pops' changes of form, and all from the first other request on.
 pub const max_size = 1 << 20
 
 // To keep more than this, a backlog needs a permit, and there are only as many as memory allows.
@@ -25,17 +27,17 @@ pub fn PermitPool.take_permit(edit self, holder: tasks.UnitId) -> Permit? {
 pub fn PermitPool.give_back(edit self, holder: tasks.UnitId) { _ = @holders.swap_remove(holder) }
 
 pub type Backlog {
-  pops: Int = 0,
+  pops: PopQueue = PopQueue.new(),
   input: ByteQueue = ByteQueue.new(),  // what's behind those pops
   permit: Permit? = none,
 }
 
 pub fn Backlog.new() -> Backlog { Backlog {} }
 
-pub fn Backlog.is_empty(self) -> Bool { @pops == 0 and @input.rest().is_empty() }
+pub fn Backlog.is_empty(self) -> Bool { @pops.is_empty() and @input.rest().is_empty() }
 
-// The bytes that it keeps, which leaves out the pops that it has counted.
-pub fn Backlog.size(self) -> Size { @input.size() }
+// The bytes that it keeps.
+pub fn Backlog.size(self) -> Size { @pops.size() + @input.size() }
 
 pub fn Backlog.is_too_large(self) -> Bool {
   @size() > (if @permit is none { small_size } else { max_size })
@@ -43,11 +45,12 @@ pub fn Backlog.is_too_large(self) -> Bool {
 
 pub fn Backlog.add(edit self, input: [u8]) {
   @input.add(input)
-  while size_of_leading_pop(@input.rest()) is some(size) {
-    @drop_front(size)
-    @pops += 1
+  while leading_pop(@input.rest()) is some((form, size)) {
+    @input.drop_front(size)
+    @pops.add(form)
   }
 
+  @release_permit_if_small()
   if @size() > small_size and @permit is none {
     @permit = Permits.take_permit(tasks.current_unit())
   }
@@ -55,29 +58,34 @@ pub fn Backlog.add(edit self, input: [u8]) {
 
 // Removes the oldest whole line, and returns it without its LF or CR LF.
 pub fn Backlog.take_line(edit self) -> List<u8>? {
-  if @pops > 0 {
-    @pops -= 1
-    return copy "pop".bytes
+  if @pops.take_oldest() is some(form) {
+    @release_permit_if_small()
+    return copy pop_line(form).bytes
   }
 
   text = @input.rest()[..try @input.rest().find('\n')]
   line = copy without_cr(text)
-  @drop_front(text.size + 1)
+  @input.drop_front(text.size + 1)
+  @release_permit_if_small()
   line
 }
 
-fn Backlog.drop_front(edit self, count: Size) {
-  @input.drop_front(count)
+fn Backlog.release_permit_if_small(edit self) {
   if @size() <= small_size { @permit = none }
 }
 
-// Returns the size of the first line with its ending, if it's whole and is a pop.
-fn size_of_leading_pop(input: [u8]) -> Size? {
+// If the first line is whole and is a pop, returns its form, and its size with its ending.
+fn leading_pop(input: [u8]) -> (Form, Size)? {
   end = try input.first_items(protocol.max_line_size + "\r\n".size).find('\n')
   line = without_cr(input[..end])
-  is_pop =
-    line.size <= protocol.max_line_size and protocol.parse_request(line) is some(:pop(:plain))
-  if is_pop { end + 1 } else { none }
+  if line.size > protocol.max_line_size { return none }
+  if protocol.parse_request(line) is some(:pop(form)) { (form, end + 1) } else { none }
+}
+
+table pop_line(form: Form) -> Str {
+  :plain => "pop"
+  :short => "pop short"
+  :long  => "pop long"
 }
 
 fn without_cr(text: [u8]) -> [u8] { text.strip_suffix("\r") else text }

@@ -1,12 +1,15 @@
 with Permits = PermitPool(1)
 
-type Piece = pop | pop_crlf | half_a_pop | status | cr | lf
+type Piece = pop | pop_crlf | pop_short | pop_long | half_a_pop | size | status | cr | lf
 type Step = add(List<Piece>) | take_line
 
 table text_of(piece: Piece) -> Str {
   :pop        => "pop\n"
   :pop_crlf   => "pop\r\n"
+  :pop_short  => "pop short\n"
+  :pop_long   => "pop long\r\n"
   :half_a_pop => "pop"
+  :size       => " long"
   :status     => "status\n"
   :cr         => "\r"
   :lf         => "\n"
@@ -14,7 +17,8 @@ table text_of(piece: Piece) -> Str {
 
 // A pop that was only counted comes back without the blanks that were around it.
 fn plainly(line: [u8]) -> List<u8> {
-  copy (if line.trim() == "pop" { line.trim() } else { line })
+  words = line.words().list().join(" ")
+  if words == "pop" or words == "pop short" or words == "pop long" { words } else { copy line }
 }
 
 test "a backlog gives the same lines as the plain text that was added" (steps: List<Step>) {
@@ -50,7 +54,7 @@ test "a backlog doesn't keep the lines that were taken, even if it's never empty
 }
 
 type Blank = space | tab | cr | many_spaces
-type Word = pop | status | half_a_pop
+type Word = pop | pop_short | pop_long | pop_medium | status | half_a_pop
 
 table blank_text(blank: Blank) -> Text {
   :space       => " "
@@ -67,7 +71,7 @@ test "a line takes no room exactly when the server would take it for a pop" (
   after: Blanks,
 ) {
   line = before.map(blank => blank_text(blank)).join("")
-    + (if word is :half_a_pop { "po" } else { word.name })
+    + (if word is :half_a_pop { "po" } else { word.name.replace("_", " ") })
     + after.map(blank => blank_text(blank)).join("")
   request = line.trim_suffix("\r")
   is_pop = request.size <= 256 and protocol.parse_request(request) is some(:pop(_))
@@ -82,6 +86,16 @@ test "a backlog holds a permit only while it's large" {
   backlog.add("x\n".repeat(small_size / 2))
   expect Permits.holders.is_empty()
   backlog.add("x\n")
+  expect Permits.holders.size == 1 and not backlog.is_too_large()
+  expect backlog.take_line() is not none
+  expect Permits.holders.is_empty()
+}
+
+test "changes of form need a permit too" {
+  var backlog = Backlog.new()
+  backlog.add("pop short\npop long\n".repeat(small_size / 2) + "pop\n")
+  expect Permits.holders.is_empty()
+  backlog.add("pop long\n")
   expect Permits.holders.size == 1 and not backlog.is_too_large()
   expect backlog.take_line() is not none
   expect Permits.holders.is_empty()

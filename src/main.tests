@@ -259,7 +259,7 @@ test "only a client that has popped may stop reading for good" with scenarios {
 }
 
 test "a hang-up is noticed behind many unread requests" with scenarios {
-  requests = each("pop\n", "pop\r\n", "pop\nstatus\n").repeat(50_000)
+  requests = each("pop\n", "pop\r\n", "pop\nstatus\n", "pop short\npop long\npop\n").repeat(50_000)
   with_server(() => {
     expect send("a", requests) == ""
     expect status().contains(" waiting=1 ")
@@ -357,6 +357,29 @@ test "a pop for one size never passes an older completion of the other" with sce
     expect receive("p") == ""
     expect send_briefly("q", "pop\npop\n") == popped(short(1))
     expect send_briefly("p", "") == popped(long(2))
+  })
+}
+
+test "pops that are sent ahead keep their forms" with scenarios {
+  with_server(() => {
+    expect send("p", "pop long\npop short\npop short\npop\npop long\npop short\n") == ""
+    for record in [long(1), short(2), short(3), long(4), long(5)] {
+      expect submit(record) == "ok\n"
+      expect receive("p") == popped(record)
+    }
+
+    expect submit(long(6)) == "ok\n"
+    expect receive("p") == ""
+  })
+}
+
+test "pops of one form don't count against the limit on what's sent ahead" with scenarios {
+  with_server(() => {
+    expect send("p", each("pop short\n", "pop long\n").repeat(200_000)) == ""
+    expect send("p", "status \n".repeat((1 << 20) / 8)) == ""
+    expect status().contains(" waiting=1 ")
+    expect send("p", "s") == "bye busy\n"
+    expect status().contains(" waiting=0 ")
   })
 }
 
