@@ -7,7 +7,7 @@ import tasks
 import server/scenarios { close, wait, write_bytes_until }
 import ./backlog { PermitPool, Permits }
 import ./main { Options }
-import ./model { RelayModel }
+import ./model { PopRequest, RelayModel }
 import ./relay { Relay }
 import ./ring { Ring }
 
@@ -55,7 +55,10 @@ type Action =
   | put_long
   | put_or_give_up
   | pop
+  | pop_short
+  | pop_long
   | pop_or_hang_up
+  | pop_long_or_hang_up
   | status
 
 type Script = List<Action> where it.size <= 6
@@ -66,7 +69,8 @@ type Event =
   | line_up(Int, Text)
   | end_put(Int)
   | status
-  | join(Int)
+  | all_quiet
+  | join(Int, PopRequest)
   | serve(Int)
   | lose(Int)
   | leave(Int)
@@ -99,8 +103,12 @@ fn act(client: Str, action: Action, id: Int, is_consumer: Bool = false) -> Calls
     :put_short => put(client, id, short, none, is_consumer)
     :put_long => put(client, id, long, none, is_consumer)
     :put_or_give_up => put(client, id, long, sim.one_of([1, 60, 300]), is_consumer)
-    :pop => pop(client, id, 50s)
-    :pop_or_hang_up => pop_or_hang_up(client, id)
+    :pop => pop(client, id, :either, 50s)
+    // It may have to wait for a whole ring to be popped.
+    :pop_short => pop(client, id, :short, 10m)
+    :pop_long => pop(client, id, :long, 10m)
+    :pop_or_hang_up => pop_or_hang_up(client, id, :either)
+    :pop_long_or_hang_up => pop_or_hang_up(client, id, :long)
     :status => [during(:status, () => ask(client, "status"))]
   }
 }
@@ -123,19 +131,19 @@ fn put(client: Str, id: Int, record: Str, ms: Int?, is_consumer: Bool) -> Calls 
 }
 
 // The pop has to join the line as it arrives, so that a later one can't be put ahead of it.
-fn pop(client: Str, id: Int, patience: Duration) -> Calls {
+fn pop(client: Str, id: Int, request: PopRequest, patience: Duration) -> Calls {
   (joined, served) = tasks.all(
-    () => during(:join(id), await_arrival),
-    () => during(:serve(id), () => ask(client, "pop", patience)),
+    () => during(:join(id, request), await_arrival),
+    () => during(:serve(id), () => ask(client, request.text, patience)),
   )
 
   [joined, served]
 }
 
-fn pop_or_hang_up(client: Str, id: Int) -> Calls {
+fn pop_or_hang_up(client: Str, id: Int, request: PopRequest) -> Calls {
   // A completion may be on its way as the consumer hangs up. None may follow once it has left.
   maybe_lost = concurrency_check.call_or_unknown<Event, Text>(:lose(id), Timing {}, _ => none)
-  calls = pop(client, id, sim.one_of([50ms, 200ms, 500ms]))
+  calls = pop(client, id, request, sim.one_of([50ms, 200ms, 500ms]))
   if calls[1].result != "" { return calls }
 
   left = during(:leave(id), () => {
@@ -151,10 +159,11 @@ fn fits(edit model: RelayModel, call: Call<Event, Text>) -> Bool {
   match call.request {
     :submit(record) => return call.result == model.submit(record)
     :status => return call.result == model.status()
+    :all_quiet => return call.result == model.status() and model.next_consumer() is none
     :serve(id) => return model.serve(id) is some(reply) and call.result == reply
     :end_put(id) => return model.has_put(id) and call.result == model.end_put(id)
     :line_up(id, record) => model.put(id, record)
-    :join(id) => model.line.push(id)
+    :join(id, request) => model.join(id, request)
     :lose(id) => _ = model.serve(id)
     :leave(id) => model.leave(id)
   }
@@ -169,7 +178,7 @@ fn run_script(client: Int, script: Script) -> Calls {
     calls.append(act("client-{client}", action, 10 * client + step, is_consumer))
 
     // One that hung up comes back as a new client.
-    if action is :pop | :pop_or_hang_up {
+    if action is :pop | :pop_short | :pop_long | :pop_or_hang_up | :pop_long_or_hang_up {
       is_consumer = calls.last()?.request is not some(:leave(_))
     }
   }
@@ -179,16 +188,22 @@ fn run_script(client: Int, script: Script) -> Calls {
 
 // Submits or pops a completion whenever the other clients have gone quiet with one still waiting.
 fn unblock_clients() -> Calls {
-  var calls: Calls = []
+  var calls: Calls = [], next_submit = Action.submit_long
   loop {
     wait(5s)
     status = Relay.status()
     if status.waiting == 0 and status.blocked == 0 { return calls }
 
-    // Nobody is left waiting while there's a completion.
-    expect status.waiting == 0 or Relay.ring.is_empty()
+    // Nobody is left waiting while the oldest completion is one that it could take.
+    calls.push(during(:all_quiet, () => ask("operator", "status")))
+
     id = 100 + calls.size
-    calls.append(act("helper-{id}", if status.waiting > 0 { :submit_long } else { :pop }, id))
+    if Relay.ring.is_empty() {
+      calls.append(act("helper-{id}", next_submit, id))
+      next_submit = if next_submit is :submit_long { :submit_short } else { :submit_long }
+    } else {
+      calls.append(act("helper-{id}", :pop, id))
+    }
   }
 }
 
@@ -205,7 +220,7 @@ fn expect_some_order_explains(scripts: [Script]) {
 
     // Pop what's left, so that every accepted completion has to turn up.
     var last_calls: Calls = []
-    while not Relay.ring.is_empty() { last_calls.append(act("last", :pop, 200 + last_calls.size)) }
+    while not Relay.ring.is_empty() { last_calls.append(act("last", :pop, 1000 + last_calls.size)) }
     last_calls.append(act("last", :status, 0))
 
     calls = concurrency_check.merge(client_calls + [helper_calls, last_calls])
@@ -229,6 +244,15 @@ test "consumers that come and go at once are served in the order they came" {
     [:pop_or_hang_up, :pop_or_hang_up, :pop],
     [:pop, :pop_or_hang_up, :status, :pop],
     [:status, :submit_short, :status, :submit_long, :submit_long, :status],
+  ])
+}
+
+test "consumers of different sizes at once are served in the order they came" {
+  expect_some_order_explains([
+    [:pop_long, :pop_long_or_hang_up, :pop_long],
+    [:pop_short, :pop_short, :pop_long],
+    [:pop, :pop_or_hang_up, :status, :pop_short],
+    [:put_short, :put_long, :put_long, :put_short, :put_short, :put_long],
   ])
 }
 

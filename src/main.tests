@@ -1,7 +1,7 @@
 // These tests run the real main on a simulated network and clock.
 import tasks
 import server/scenarios { checkpoint, close, send_sigterm, start, wait, write_bytes }
-import ./model { RelayModel }
+import ./model { PopRequest, RelayModel }
 
 // Starts the server, by default with a ring of four slots, and runs `scenario` against it.
 fn with_server(capacity: Int = 64, scenario: fn()) {
@@ -180,7 +180,7 @@ test "a consumer that hangs up while it waits takes nothing" with scenarios {
 }
 
 type Consumer = Int where 0 <= it < 4
-type Step = pop(Consumer) | hang_up(Consumer) | submit_short | submit_long
+type Step = pop(Consumer, PopRequest) | hang_up(Consumer) | submit_short | submit_long
 type Steps = List<Step> where it.size <= 30
 
 // This waits much less than the second after which the line makes up for a missed wake.
@@ -190,20 +190,20 @@ fn send_briefly(connection: Str, text: Str) -> Text {
 
 test "any pops, hang-ups and submits go as in a plain line, at once" (steps: Steps) with scenarios {
   with_server(() => {
-    var model = RelayModel(64), unanswered = [0; 4]
+    var model = RelayModel(64), unanswered = List.filled(4, Deque<PopRequest>())
     for id, step in steps {
       var received: List<Text> = ["", "", "", ""]
       match step {
-        :pop(consumer) => {
-          received[consumer] = send_briefly("consumer-{consumer}", "pop\n")
-          if unanswered[consumer] == 0 { model.line.push(consumer) }
-          unanswered[consumer] += 1
+        :pop(consumer, request) => {
+          received[consumer] = send_briefly("consumer-{consumer}", "{request.text}\n")
+          if unanswered[consumer].is_empty() { model.join(consumer, request) }
+          unanswered[consumer].push_back(request)
         }
         :hang_up(consumer) => {
           expect send_briefly("consumer-{consumer}", "") == ""
           close("consumer-{consumer}")
           model.leave(consumer)
-          unanswered[consumer] = 0
+          unanswered[consumer].clear()
         }
         :submit_short | :submit_long => {
           record = if step is :submit_short { short(id) } else { long(id) }
@@ -212,10 +212,12 @@ test "any pops, hang-ups and submits go as in a plain line, at once" (steps: Ste
       }
 
       var expected: List<Text> = ["", "", "", ""]
-      while model.line.first() is some(first) and model.serve(first) is some(reply) {
+      while model.next_consumer() is some(first) and model.serve(first) is some(reply) {
         expected[first].add(reply)
-        unanswered[first] -= 1
-        if unanswered[first] > 0 { model.line.push(first) }  // Its next pop goes to the back.
+        unanswered[first].pop_front()
+
+        // Its next pop goes to the back.
+        if unanswered[first].first() is some(request) { model.join(first, request) }
       }
 
       for consumer, edit text in received { text.add(send_briefly("consumer-{consumer}", "")) }

@@ -28,10 +28,19 @@ pub fn Model.pop(edit self) -> T? {
 
 pub data Put { producer: Int, record: Text }
 
+// `size` is the bytes that it asked for, or none if it takes either size.
+pub data Pop { consumer: Int, size: Int? }
+
+pub table PopRequest | text: Str   | size: Int? {
+  either             | "pop"       | none
+  short              | "pop short" | 16
+  long               | "pop long"  | 32
+}
+
 // The ring of records in hex, and the clients in line for it, first to last.
 pub data RelayModel {
   ring: Model<Text>,
-  line: List<Int> = [],  // consumers
+  line: List<Pop> = [],
   blocked: List<Put> = [],
   accepted: List<Int> = [],  // producers that are owed an `ok`
 }
@@ -67,16 +76,30 @@ fn RelayModel.accept_what_fits(edit self) {
   }
 }
 
-// Returns the consumer's reply, or none if it isn't first in line or the ring is empty.
+pub fn RelayModel.join(edit self, consumer: Int, request: PopRequest = :either) {
+  @line.push(Pop { consumer, size: request.size })
+}
+
+pub fn RelayModel.has_pop(self, consumer: Int) -> Bool {
+  @line.any(pop => pop.consumer == consumer)
+}
+
+// The consumer that has waited longest, of those that could take the oldest completion.
+pub fn RelayModel.next_consumer(self) -> Int? {
+  size = (try @ring.oldest()).size / 2
+  @line.first_where(pop => pop.size is none or pop.size == size)?.consumer
+}
+
+// Returns the consumer's reply, or none if it isn't its turn.
 pub fn RelayModel.serve(edit self, consumer: Int) -> Text? {
-  if @line.first() != consumer { return none }
+  if @next_consumer() != consumer { return none }
   record = try @ring.pop()
-  _ = @line.remove(0)
+  @leave(consumer)
   @accept_what_fits()
   "completion {record}\n"
 }
 
-pub fn RelayModel.leave(edit self, consumer: Int) { @line.retain(other => other != consumer) }
+pub fn RelayModel.leave(edit self, consumer: Int) { @line.retain(pop => pop.consumer != consumer) }
 
 pub fn RelayModel.status(self) -> Text {
   "used={@ring.used()} capacity={@ring.capacity} head={@ring.head} tail={@ring.tail()} "

@@ -1,10 +1,10 @@
 import codec
-import ./model { RelayModel }
+import ./model { PopRequest, RelayModel }
 import ./protocol
 
 type Producer = Int where 0 <= it < 4
 type Length = short | long
-type Step = submit(Length) | put(Producer, Length) | leave(Producer) | pop
+type Step = submit(Length) | put(Producer, Length) | leave(Producer) | pop(PopRequest)
 type SlotCount = Int where 3 <= it <= 6
 
 fn record(id: Int, length: Length) -> Text {
@@ -37,9 +37,10 @@ test "the line for room agrees with the model" (slot_count: SlotCount, steps: Li
           _ = waiting.swap_remove(producer)
           expect Relay.leave(sessions[producer]) == (model.end_put(producer) == "ok\n")
         }
-        :pop => {
-          model.line = [0]
-          popped = Relay.pop(tasks.current_unit(), :plain)
+        :pop(request) => {
+          model.join(0, request)
+          some(:pop(form)) = protocol.parse_request(request.text) else panic("not a pop")
+          popped = Relay.pop(tasks.current_unit(), form)
           expect popped.map(completion => protocol.completion_line(completion)) == model.serve(0)
           model.leave(0)
         }

@@ -62,7 +62,7 @@ type MaxConnections = Int where 5 <= it <= 9
 
 data World { clients: Clients, relay: RelayModel, records: Int = 0 }
 
-fn World.is_waiting(self, client: Int) -> Bool { @relay.line.has(client) or @relay.has_put(client) }
+fn World.is_waiting(self, client: Int) -> Bool { @relay.has_pop(client) or @relay.has_put(client) }
 
 fn World.leave(edit self, client: Int) {
   hang_up("client-{client}")
@@ -84,7 +84,7 @@ fn World.ask(edit self, client: Int, request: Request) {
   }
 
   if request is :pop {
-    @relay.line.push(client)
+    @relay.join(client)
     expect reply == (@relay.serve(client) else "")
   } else if request is :put and not @clients.consumers.has(client) {
     @relay.put(client, record)
@@ -93,7 +93,7 @@ fn World.ask(edit self, client: Int, request: Request) {
     expect reply == @relay.submit(record)
   }
 
-  if @relay.line.first() is some(first) and @relay.serve(first) is some(completion) {
+  if @relay.next_consumer() is some(first) and @relay.serve(first) is some(completion) {
     expect send("client-{first}", "") == completion
   }
 
