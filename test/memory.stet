@@ -77,7 +77,13 @@ fn ring_that_leaves_no_room_is_a_bad_option(capacity: Int, memory: Int) {
 }
 
 // What a consumer may do that makes the server hold memory for it.
-type Habit = waits | pops_far_ahead | leaves_replies_unread | small_backlog | large_backlog
+type Habit =
+  | waits
+  | pops_far_ahead
+  | leaves_replies_unread
+  | small_backlog
+  | large_backlog
+  | mixed_pops
 
 // The completions that are submitted for such a consumer, and what it sends without reading.
 table load_of(habit: Habit) -> (Int, Text) {
@@ -86,6 +92,7 @@ table load_of(habit: Habit) -> (Int, Text) {
   :leaves_replies_unread => (0, "status\n".repeat(30_000))
   :small_backlog         => (3000, "pop\n".repeat(3001) + long_status().repeat(64))
   :large_backlog         => (3000, "pop\n".repeat(3001) + long_status().repeat(largest_backlog))
+  :mixed_pops            => (3000, "pop short\npop\n".repeat(9000))
 }
 
 // Returns how many of them the ring took.
