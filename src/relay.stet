@@ -148,6 +148,10 @@ pub fn State.pop(edit self, consumer: tasks.UnitId, form: Form) -> Completion? {
     none => result is none
   }
 
+  // A request for one size is never answered with the other.
+  claim if result is some(popped) and form is :short { popped.to_bytes().size == 16 }
+  claim if result is some(popped) and form is :long { popped.to_bytes().size == 32 }
+
   // It leaves exactly the rest, and behind them any records from the front of the producers' line.
   spec rest = (old @ring.pending())[if result is none { 0 } else { 1 }..]
   claim @follows(old self, rest, old @producers.waiting())
@@ -202,6 +206,13 @@ fn State.wake_next_consumer(edit self) {
 // Consumers take their turns one at a time, however many completions there are. If several were
 // woken together, a later one could pop first and get the older completion.
 fn open_turns(key: [u8], oldest: Completion?) -> Size {
+  claim result <= 1
+  claim (result == 1) == match oldest {
+    some(:short(_)) => key == short_key
+    some(:long(_, _)) => key == long_key
+    none => false
+  }
+
   if oldest is some(completion) and key == key_of(completion) { 1 } else { 0 }
 }
 

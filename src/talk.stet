@@ -219,8 +219,9 @@ fn pop(edit connection: listener.Connection, edit unread: Backlog, form: Form) {
   claim before Relay.pop(_, _) { last has_hung_up returned false }
   claim before Relay.pop(_, _) { not (Relay.pop returned some(_)) }
 
-  // It only asks for the sizes that its consumer did.
+  // It asks for just the sizes that its consumer did, and waits in just their lines.
   claim before Relay.pop(_, asked) { asked == form }
+  claim before waiters.wait_in_queue(_, keys, _, _, _, _) { keys == relay.keys_for(form) }
 
   // It sends only what it took, and never ends without trying to send that.
   claim before listener.Connection.send(_, line) {
