@@ -30,7 +30,7 @@ request shut nobody out.
 - **Workers for one size can take every consumer's place, and then the ring is stuck.** With the same
   memory, 77 consumers wait in `pop long`, and S1 and L2 are submitted. Nobody can take S1, so L2
   waits behind it, and a new `pop short` or `pop` gets `bye busy`. That lasts until a waiting worker
-  hangs up. It breaks no written rule, and README.md doesn't warn of it. Should each size keep a place?
+  hangs up. It breaks no written rule, and README.md now mentions it. Should each size keep a place?
 - **A size that nobody asks for holds up the other,** as NOTES.md's open question says. One worker can
   do that to itself: with S1 in the ring, `pop long` and then `pop short` on one connection get no
   answer. So workers for long completions stop whenever those for short ones are down.
