@@ -58,3 +58,55 @@ request shut nobody out.
 - Producers that weren't reading at SIGTERM. Any that got a goodbye had an `ok` for each record.
 - Bad and overlong lines, half a line for over a minute, SIGINT, SIGTERM twice, a 1 GiB ring, and a
   restart on the same port.
+
+## 2027-01-07, second review, at 36c49d1
+All on the built server, over loopback, and mostly where the first review didn't look. **I found no
+new bug.** The code hasn't changed, so the one above is still open.
+
+### For the owner to decide
+Each of these follows from a rule or a gap that README.md or NOTES.md gives, and could hurt a user.
+- **A worker that sends pops without end slows everyone down.** With one `yes pop` waiting on an empty
+  1 MiB ring, the server used a whole core, since it reads all that a waiting consumer sends (rule 7).
+  20,000 `submit`s, one at a time, took 18 seconds, and 32 with four such workers. With four that had
+  each sent 20,000 pops and stopped, they took 0.5. On a 64 byte ring, a stream of `put`s to four
+  workers fell from 93,000 a second to 2,800. Nothing was seen to be lost. README.md allows any number
+  of pops ahead, and doesn't warn of this.
+- **A producer can't always tell what was accepted, so sending again makes duplicates.** One sent
+  60,000 `put`s, did nothing for 130 seconds, and then sent `status` and read. It got 36,844 `ok`s and
+  a reset, but all 60,000 records were in the ring. Another put S5 on a full ring, gave up after a
+  second and closed, three times over. S5 was then popped three times.
+- **Producers that have closed keep their places for a while.** With 64 MiB and a full ring, 77 each
+  sent a `put` and closed. A new producer's `put` got `bye busy` for over 80 seconds.
+- **A worker can't hand a record back while a producer streams into a full ring.** It popped and then
+  `put` 1,000 times, and got `full` each time, so it held the only copy. Another client's 1,000
+  `submit`s all got `full` too. With no `put`s at all, short `submit`s on a nearly full ring kept a
+  long one out 1,000 times in 1,000.
+- **A client that puts before its first `pop` can block itself.** Five `put`s and five `pop`s in one
+  write, on a 64 byte ring, got four `ok`s and then nothing. Rule 16 only helps from the first `pop`.
+- **A script that sends `pop` and shuts down its sending side usually gets nothing,** even from a ring
+  with plenty in it. 996 of 1,000 were closed with no reply, which looks like an empty ring, and 4 got
+  a completion. Nothing was lost.
+- **Monitors that stay connected can shut out the producers.** With 64 MiB, 77 waiting consumers and
+  26 clients that had only asked for `status`, a new `submit` or `status` got `bye busy`.
+- **SIGHUP ends the server with nothing in the log,** though the ring held a record. README.md only
+  promises that log for SIGTERM, but an operator who finds it empty may think that nothing was lost.
+
+### What was tried, and was right
+- Plain pops against the build from before `pop short` (126ccaf), with 1 to 10,000 consumers. They're
+  about as fast, except that a worker sending pops without end was up to 30% slower in single runs.
+- Consumers that close or reset in 216 states, and waiting producers that reset in 32. Each connection
+  was let go, and no stop counted a consumer that had already died.
+- The first in line leaving just as its completion came, 3,000 times. Just one consumer got it, at once.
+- 2,000 consumers in line for 40,000 records, 60 times. Each record came exactly once.
+- 10,000 timed `put`s at once. None got `full` early, or over 8 ms late.
+- Six million `put`s through a 48 byte ring, and 200,000 short connections, with 16 MiB. Nothing leaked.
+- The largest ring that each memory limit from 16 MiB to 1 GiB allows, filled and then popped, and
+  crowds sending far ahead beside rings of a half to three quarters of the memory.
+- Crowds with 32 to 1,024 file descriptors, and from 200 loopback addresses. The operator got in.
+- Stops with up to 10,000 consumers that weren't reading, which ended in time and never counted too
+  few, and with streaming producers, which got an `ok` for just what the log reported.
+- Waits of over a minute, the server paused for 70 seconds, lines cut short by a hang-up, HTTP and TLS
+  strangers, odd spaces and numbers, and bad options.
+
+I couldn't try clients at Internet addresses, which the listener limits differently, or a consumer
+whose machine vanishes.
