@@ -1,0 +1,104 @@
+// Checks that no crowd of clients can halt a small server, which allows 103 connections.
+import net
+import tasks
+import ./harness { Client, check, with_server }
+
+fn with_small_server<E>(capacity: Int, work: fn() fails E) {
+  with_server(capacity, memory: 64 << 20, _ => work())
+}
+
+fn short(id: Int) -> Text { id.hex(32) }
+
+fn long(id: Int) -> Text { id.hex(64) }
+
+// Returns the reply to a new client's only request, once that client has left.
+fn ask_once(request: Str) -> Text {
+  var client = Client()
+  reply = client.ask(request)
+  Net.shutdown(client.socket)
+  _ = client.socket.next()
+  reply
+}
+
+// Clients come one at a time and send `request`, until one gets `bye busy`. Returns the others,
+// which are waiting, and which the status counts in `field`.
+fn waiting_crowd(request: Str, field: Str) -> List<Client> {
+  var crowd = List<Client>()
+  loop {
+    var client = Client()
+    client.send("{request}\n")
+    while not ask_once("status").words().has("{field}={crowd.size + 1}") {
+      if Net.peek(client.socket) is not :quiet {
+        check(client.receive() == "bye busy", "one that doesn't wait is refused")
+        return crowd
+      }
+    }
+
+    crowd.push(client)
+  }
+}
+
+// ## Workers for one size
+
+// When a crowd of producers comes, if it does.
+type Producers = absent | before_the_workers | after_the_workers
+
+fn waiting_producers() -> List<Client> { waiting_crowd("put {short(4)}", "blocked") }
+
+// The crowd's request can't take the first of `records`, and gets the next `served` of them.
+fn worker_for_the_other_size_gets_in(
+  records: [Text],
+  crowd_request: Str,
+  request: Str,
+  served: Int,
+  arrival: Producers,
+) {
+  for record in records { check(ask_once("submit {record}") == "ok", "there's room") }
+
+  var producers = if arrival is :before_the_workers { waiting_producers() } else { [] }
+  var crowd = waiting_crowd(crowd_request, "waiting")
+  if arrival is :after_the_workers { producers = waiting_producers() }
+  check(crowd.size >= if arrival is :before_the_workers { 20 } else { 72 }, "most workers wait")
+  check(arrival is :absent or crowd.size + producers.size >= 97, "most producers wait")
+
+  var worker = Client()
+  check(worker.ask(request) == "completion {records[0]}", "a new {request} is served")
+  for at in 0..served {
+    check(crowd[at].receive() == "completion {records[at + 1]}", "the ring moves again")
+  }
+
+  check(ask_once("status").starts_with("used="), "an operator gets in beside them all")
+}
+
+fn shares_are_whole_if_nobody_asks_for_a_size() {
+  consumers = waiting_crowd("pop", "waiting")
+  check(consumers.size == 77, "77 consumers wait")
+
+  var producers = List<Client>()
+  for id in 1..=26 {
+    var producer = Client()
+    expected = if id <= 25 { "ok" } else { "bye busy" }
+    check(producer.ask("submit {short(id)}") == expected, "producer {id} gets {expected}")
+    producers.push(producer)
+  }
+
+  check(ask_once("status").starts_with("used="), "an operator gets in")
+}
+
+fn main() {
+  short_first: List<Text> = [short(1), long(2), short(3)]
+  long_first: List<Text> = [long(1), short(2), short(3)]
+  for arrival in Producers.all {
+    for request in ["pop short", "pop"] {
+      with_small_server(64, () => {
+        worker_for_the_other_size_gets_in(short_first, "pop long", request, 1, arrival)
+      })
+    }
+
+    with_small_server(64, () => {
+      worker_for_the_other_size_gets_in(long_first, "pop short", "pop long", 2, arrival)
+    })
+  }
+
+  with_small_server(1024, () => shares_are_whole_if_nobody_asks_for_a_size())
+}
