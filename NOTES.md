@@ -34,9 +34,15 @@
     waiting `put`.
 16. A consumer never waits for room, since it may be the one that has to make it.
 17. A request for one size is never answered with the other.
+18. However many workers wait for one size, and however many producers there are, a worker that can
+    take the other size can get in, and so can an operator. With under nine connections, the
+    producers may leave room for only one consumer, and it's let in whatever it asks for (rule 10).
 
 ## Other rules
 - `pop short` and `pop long` are pops, so what's said of a `pop` here goes for all three forms.
+- While more consumers ask for one size than for the other, the last place that a consumer could have
+  is kept for one that can take the other. Each counts by its latest pop, whether or not it's waiting.
+  A consumer that changes its form of pop is judged like a newcomer, and one that doesn't never is.
 - A completion that `pop` has sent is popped, even if its consumer dies before reading it.
 - A consumer that stops reading is never cut off. Until it reads or dies, it keeps its connection and
   the completions on their way to it. Any other client that stops reading its replies for 60 seconds

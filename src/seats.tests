@@ -4,7 +4,7 @@ import tasks
 import server/scenarios { close, wait, write_bytes }
 import ./backlog { PermitPool, Permits }
 import ./main { Options }
-import ./model { RelayModel }
+import ./model { PopRequest, RelayModel }
 import ./relay { Relay }
 
 const capacity = 64
@@ -28,31 +28,54 @@ fn hang_up(client: Str) {
   wait(10ms)
 }
 
-type Request = submit | put | pop
+type Request = submit | put | pop(PopRequest)
 
 // What the rules in NOTES.md say of the clients that are connected.
-data Clients { max_connections: Int, producers: List<Int> = [], consumers: List<Int> = [] }
+data Clients {
+  max_connections: Int,
+  producers: List<Int> = [],
+  consumers: Map<Int, PopRequest> = Map(),  // with each one's latest pop
+}
 
 // Returns none if the request would take the client past a limit.
 fn Clients.after(self, client: Int, request: Request) -> Clients? {
-  var next = Clients { ..self, producers: @producers.filter(other => other != client) }
-  if request is :pop or @consumers.has(client) {
-    next.consumers.push_unique(client)
-  } else {
-    next.producers.push(client)
+  pop: PopRequest? = if request is :pop(asked) { asked } else { none }
+  if @consumers.has(client) and (pop is none or pop == @consumers.get(client)) { return copy self }
+  if @producers.has(client) and pop is none { return copy self }
+
+  var others = copy self
+  others.remove(client)
+  var next = copy others
+  if pop is some(asked) { next.consumers[client] = asked } else { next.producers.push(client) }
+  if not next.is_within_shares() { return none }
+
+  is_last_place = others.has_consumers_place() and not next.has_consumers_place()
+  if is_last_place and others.most_asked() is some(crowd) and (pop is none or pop == crowd) {
+    return none
   }
 
-  (producers, consumers) = (next.producers.size, next.consumers.size)
-  if 4 * max(producers, consumers) > 3 * @max_connections { return none }
-  if producers + consumers == @max_connections { return none }
   next
+}
+
+fn Clients.is_within_shares(self, more_consumers: Int = 0) -> Bool {
+  (producers, consumers) = (@producers.size, @consumers.size + more_consumers)
+  4 * max(producers, consumers) <= 3 * @max_connections and producers + consumers < @max_connections
+}
+
+fn Clients.has_consumers_place(self) -> Bool { @is_within_shares(more_consumers: 1) }
+
+// The size that more consumers ask for than for the other.
+fn Clients.most_asked(self) -> PopRequest? {
+  shorts = @consumers.count((_, pop) => pop is :short)
+  longs = @consumers.count((_, pop) => pop is :long)
+  if shorts > longs { :short } else if longs > shorts { :long } else { none }
 }
 
 fn Clients.has(self, client: Int) -> Bool { @producers.has(client) or @consumers.has(client) }
 
 fn Clients.remove(edit self, client: Int) {
   @producers.retain(other => other != client)
-  @consumers.retain(other => other != client)
+  _ = @consumers.swap_remove(client)
 }
 
 type Client = Int where 0 <= it < 10
@@ -75,16 +98,20 @@ fn World.ask(edit self, client: Int, request: Request) {
 
   @records += 1
   record = @records.hex(32)
-  reply =
-    send("client-{client}", if request is :pop { "pop\n" } else { "{request.name} {record}\n" })
+  reply = send("client-{client}", match request {
+    :submit => "submit {record}\n"
+    :put => "put {record}\n"
+    :pop(pop) => "{pop.text}\n"
+  })
+
   @clients = @clients.after(client, request) else {
     expect reply == "bye busy\n"
     @leave(client)
     return
   }
 
-  if request is :pop {
-    @relay.join(client)
+  if request is :pop(pop) {
+    @relay.join(client, pop)
     expect reply == (@relay.serve(client) else "")
   } else if request is :put and not @clients.consumers.has(client) {
     @relay.put(client, record)
@@ -93,7 +120,7 @@ fn World.ask(edit self, client: Int, request: Request) {
     expect reply == @relay.submit(record)
   }
 
-  if @relay.next_consumer() is some(first) and @relay.serve(first) is some(completion) {
+  while @relay.next_consumer() is some(first) and @relay.serve(first) is some(completion) {
     expect send("client-{first}", "") == completion
   }
 
@@ -102,7 +129,20 @@ fn World.ask(edit self, client: Int, request: Request) {
   }
 }
 
-test "whoever comes and goes, each kind keeps to its share, and an operator gets in" (
+// If the consumers all ask for one size, a new one that can take the other has to get in. With
+// under nine connections, the producers may leave a place for only one consumer.
+fn World.expect_a_way_in(self) {
+  consumers = @clients.consumers
+  if @clients.max_connections < 9 and consumers.size == 1 { return }
+
+  (crowd, other) = each((PopRequest.long, "pop short\n"), (PopRequest.short, "pop long\n"))
+  if consumers.all((_, pop) => pop == crowd) {
+    expect send("newcomer", other) != "bye busy\n"
+    expect send("operator", "status\n").starts_with("used=")
+  }
+}
+
+test "whoever comes and goes, each kind keeps to its share, and leaves a way in for the rest" (
   max_connections: MaxConnections,
   steps: Steps,
 ) {
@@ -124,6 +164,8 @@ test "whoever comes and goes, each kind keeps to its share, and an operator gets
       expect send("operator", "status\n") == world.relay.status()
       hang_up("operator")
     }
+
+    world.expect_a_way_in()
   })
 }
 
@@ -149,5 +191,14 @@ test "clients that come at the same time get no more seats than there are" {
     pops = rush("consumer", 3, "pop\n").sorted()
     expect pops.join("") == "bye busy\n" + "completion {record}\n".repeat(2)
     expect send("operator", "status\n").starts_with("used=32 ")
+  })
+}
+
+test "workers for one size that come at the same time leave a place for the other size" {
+  (crowd, other) = each(("pop long\n", "pop short\n"), ("pop short\n", "pop long\n"))
+  with_server(12, () => {
+    expect rush("worker", 12, crowd).join("") == "bye busy\n".repeat(4)
+    expect rush("other", 2, other).join("") == "bye busy\n"
+    expect send("operator", "status\n").contains(" waiting=9 ")
   })
 }
