@@ -46,7 +46,7 @@ pub fn handle_connection(edit connection: listener.Connection) {
   if is_consumer(seat) { delivery.finish(connection.socket, is_aborted: false) }
 }
 
-fn is_consumer(seat: Seat?) -> Bool { seat?.role is some(:consumer) }
+fn is_consumer(seat: Seat?) -> Bool { seat?.role is some(:consumer(_)) }
 
 fn answer_requests(edit connection: listener.Connection, edit seat: Seat?) {
   var unread = Backlog.new()
@@ -77,8 +77,10 @@ fn answer_request(
     old seat is not none or Seating.take_seat(_, :producer) returned some(_)
   }
 
-  claim before pop(_, _, _) {
-    is_consumer(old seat) or Seating.take_seat(_, :consumer) returned some(_)
+  claim before pop(_, _, form) {
+    (old seat)?.role == :consumer(form)
+      or Seating.take_seat(_, :consumer(form)) returned some(_)
+      or Seating.assign(_, :consumer(form)) returned true
   }
 
   // The line gets one reply, which comes from carrying it out.
@@ -106,7 +108,7 @@ fn answer_request(
     :submit(completion) => submit(edit connection, edit seat, completion, patience: 0s)
     :put(completion, patience) => submit(edit connection, edit seat, completion, patience)
     :pop(form) => {
-      if not is_consumer(seat) { become_consumer(edit connection, edit seat) }
+      if seat?.role != :consumer(form) { become_consumer(edit connection, edit seat, form) }
       pop(edit connection, edit unread, form)
     }
     :status => connection.send(protocol.status_line(Relay.status()))
@@ -140,13 +142,16 @@ fn next_line(edit connection: listener.Connection, edit unread: Backlog) -> List
 
 // Fails if the client would be past a limit in this role.
 fn take_seat(edit connection: listener.Connection, edit seat: Seat?, role: Role) {
-  is_new = seat is none
-  seat = none  // A producer gives up its seat first, so that it isn't counted twice.
+  if edit seat is some(held) {
+    // Its connection closes in the usual way, since a reset could discard an `ok` or a completion.
+    if not held.change_role(role) { fail listener.EndReason.full }
+    return
+  }
+
   seat = Seating.take_seat(tasks.current_unit(), role)
   if seat is not none { return }
 
-  // A producer's connection closes in the usual way, since a reset could discard an `ok`.
-  if is_new { turn_away(edit connection) }
+  turn_away(edit connection)
   fail listener.EndReason.full
 }
 
@@ -166,8 +171,8 @@ fn turn_away(edit connection: listener.Connection) {
   Net.close(connection.socket)
 }
 
-fn become_consumer(edit connection: listener.Connection, edit seat: Seat?) {
-  take_seat(edit connection, edit seat, :consumer)
+fn become_consumer(edit connection: listener.Connection, edit seat: Seat?, form: Form) {
+  take_seat(edit connection, edit seat, :consumer(form))
 
   // Giving up on a consumer that's slow to read would discard the completions on their way to it.
   connection.write_timeout = forever
