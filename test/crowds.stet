@@ -1,7 +1,7 @@
 // Checks that no crowd of clients can halt a small server, which allows 103 connections.
 import net
 import tasks
-import ./harness { Client, check, with_server }
+import ./harness { Client, check, expect_waiting, with_server }
 
 fn with_small_server<E>(capacity: Int, work: fn() fails E) {
   with_server(capacity, memory: 64 << 20, _ => work())
@@ -85,6 +85,58 @@ fn shares_are_whole_if_nobody_asks_for_a_size() {
   check(ask_once("status").starts_with("used="), "an operator gets in")
 }
 
+// ## Refused clients
+
+fn waiting_consumers(count: Size) -> List<Client> {
+  var consumers = List<Client>()
+  for ahead in 0..count {
+    var consumer = Client()
+    consumer.send("pop\n")
+    expect_waiting(ahead + 1)
+    consumers.push(consumer)
+  }
+
+  consumers
+}
+
+fn pop_again(clients: [Client]) {
+  for client in clients { _ = Net.write_some(client.socket, "pop\n") }
+}
+
+// Sixty clients each send their `requests`, get `bye busy` and go on sending.
+fn refused_crowd_keeps_nobody_out(consumer_count: Size, requests: fn(Int) -> Text) {
+  var consumers = waiting_consumers(consumer_count)
+  var crowd = List<Client>(), accepted = List<Text>()
+  for id in 1..=60 {
+    var client = Client()
+    _ = Net.write(client.socket, requests(id))
+    var reply = client.receive()
+    if reply == "ok" {
+      accepted.push(short(id))
+      reply = client.receive()
+    }
+
+    check(reply == "bye busy", "each of the crowd is refused")
+    crowd.push(client)
+    pop_again(crowd)
+  }
+
+  for _ in 0..20 {
+    _ = tasks.sleep(50ms)
+    pop_again(crowd)
+  }
+
+  check(ask_once("status").starts_with("used=0 "), "an operator gets in a second later")
+  check(ask_once("submit {short(61)}") == "ok", "so does a producer")
+  accepted.push(short(61))
+
+  for at, record in accepted {
+    check(consumers[at].receive() == "completion {record}", "each record goes to one consumer")
+  }
+
+  expect_waiting(consumer_count - accepted.size)
+}
+
 fn main() {
   short_first: List<Text> = [short(1), long(2), short(3)]
   long_first: List<Text> = [long(1), short(2), short(3)]
@@ -101,4 +153,11 @@ fn main() {
   }
 
   with_small_server(1024, () => shares_are_whole_if_nobody_asks_for_a_size())
+
+  mixed_pops = "pop long\npop short\n".repeat(10_000)
+  with_small_server(
+    1024,
+    () => refused_crowd_keeps_nobody_out(77, id => "submit {short(id)}\npop\n"),
+  )
+  with_small_server(1024, () => refused_crowd_keeps_nobody_out(76, _ => mixed_pops))
 }
