@@ -37,6 +37,8 @@
 18. However many workers wait for one size, and however many producers there are, a worker that can
     take the other size can get in, and so can an operator. With under nine connections, the
     producers may leave room for only one consumer, and it's let in whatever it asks for (rule 10).
+19. A producer or a consumer that's refused loses no `ok` and no completion by it. Once it has read
+    its goodbye, it keeps nobody out for more than a second, whatever it sends.
 
 ## Other rules
 - `pop short` and `pop long` are pops, so what's said of a `pop` here goes for all three forms.

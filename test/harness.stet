@@ -39,6 +39,13 @@ pub fn start_server(
 
 pub fn is_listening(server: exec.Child) -> Bool { Exec.stream(server, :output)?.next() is not none }
 
+// Waits until a server that was started with a `port` of 0 is listening, and returns where.
+pub fn await_port(server: exec.Child) -> net.Port {
+  output = Exec.stream(server, :output)?.next() else panic("failed: the server starts")
+  number = output.trim().strip_prefix("listening on 127.0.0.1:")?.to_int() else panic("no port")
+  net.Port.of(number) else panic("a bad port")
+}
+
 // Runs `work` against a new server, which then has to stop cleanly.
 pub fn with_server<E>(
   capacity: Int,

@@ -2,7 +2,7 @@
 import exec
 import net
 import tasks
-import ./harness { Client, check, start_server }
+import ./harness { Client, await_port, check, start_server }
 
 const capacity = 1 << 20
 const long_size = 32
@@ -13,9 +13,7 @@ type Server { process: exec.Child, port: net.Port }
 // Starts a server that has accepted `count` long completions.
 fn start_with(count: Int) -> Server {
   process = start_server(capacity, log: :pipe, port: 0)
-  output = Exec.stream(process, :output)?.next() else panic("failed: the server starts")
-  number = number_in(output.utf8_lossy().lines(), "listening on 127.0.0.1:", "")
-  port = net.Port.of(number else panic("no port")) else panic("a bad port")
+  port = await_port(process)
 
   var producer = Client(port)
   for start in 0..count by 100 {
