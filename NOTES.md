@@ -70,6 +70,8 @@
   the server stops first.
 - A client whose first `submit`, `put` or `pop` gets `bye busy` is disconnected at once. If it's still
   sending, its connection is reset after the goodbye.
+- Any other refused client has 0.3 seconds after its goodbye to finish sending, and keeps its place
+  for that time unless it hangs up. The 60 seconds for a client that stops reading still apply.
 - Clients that are neither producers nor consumers have no limit of their own.
 - Any number of pops of one form may follow a waiting pop. The order of mixed forms has to be kept
   (rule 7) in bounded memory (rule 9), so each change of form counts toward the limit on what's sent

@@ -60,21 +60,27 @@ pub fn finish(socket: net.ConnId, is_aborted: Bool) {
   _ = update(socket)
 }
 
-// Also returns if the consumer dies, or the task is canceled.
-fn wait_while(socket: net.ConnId, is_pending: fn() -> Bool) {
-  tasks.cancel_when(
-    () => {
-      while is_pending() and Net.peek(socket) is not :broken {
-        if tasks.sleep(100ms) is not :woke { return }
-      }
-    },
-    () => {
-      // The consumer may not read until it has finished sending, so take its input and drop it.
-      var ignored = List<u8>()
-      while Net.read(socket, edit ignored, 4096) is :ok(_) { ignored.clear() }
-      _ = tasks.sleep(forever)
-    },
-  )
+// Also returns if the client dies, or the task is canceled.
+pub fn wait_while(socket: net.ConnId, is_pending: fn() -> Bool) {
+  while_dropping_input(socket, () => {
+    while is_pending() and Net.peek(socket) is not :broken {
+      if tasks.sleep(100ms) is not :woke { return }
+    }
+  })
+}
+
+// A departing client may not read until it has finished sending, so a wait for it takes its input.
+pub fn while_dropping_input<E>(socket: net.ConnId, wait: fn() fails E) {
+  tasks.cancel_when(wait, () => {
+    drop_input(socket)
+    _ = tasks.sleep(forever)
+  })
+}
+
+// Returns when the input ends, or the task is canceled.
+pub fn drop_input(socket: net.ConnId) {
+  var ignored = List<u8>()
+  while Net.read(socket, edit ignored, 4096) is :ok(_) { ignored.clear() }
 }
 
 // Returns the deadline for deliveries. The first call leaves out the consumers that are already

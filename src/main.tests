@@ -492,6 +492,23 @@ test "a shutdown that waits for a consumer still ends in time, with every goodby
   })
 }
 
+test "a shutdown adds no second goodbye for a client that's been refused" with scenarios {
+  count = 1000  // Their lines are more than its own system holds.
+  (requests, goodbye) = each(
+    ("x".repeat(1000), "bye bad-request\n"),
+    ("pop\n" + "status \n".repeat((1 << 20) / 8 + 1), "bye busy\n"),
+  )
+  with_server(capacity: 16 * count, () => {
+    fill(count)
+    early = write_bytes("a", "pop\n".repeat(count) + requests, 0s).bytes().utf8_lossy()
+    wait(each(100ms, 10s))
+    since = checkpoint()
+    send_sigterm()
+    expect since.exit_codes() == [0] and since.was_logged(" completions on their way to consumers")
+    expect early + receive("a") == popped_up_to(count) + goodbye
+  })
+}
+
 test "a capacity that's out of range or misaligned is a bad option" with scenarios {
   flags = ["--listen", "127.0.0.1:8090", "--capacity", each("0", "32", "50", "1073741840")]
   scenarios.run(main, autostart: false, settings: flags, () => {

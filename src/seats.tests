@@ -202,3 +202,22 @@ test "workers for one size that come at the same time leave a place for the othe
     expect send("operator", "status\n").contains(" waiting=9 ")
   })
 }
+
+test "a refused producer keeps its seat until it has its replies, or reads none for a minute" {
+  count = 10_000  // Their replies are more than its own system holds.
+  submit = "submit {1.hex(32)}\n"
+  does_read = each(false, true)
+  with_server(5, () => {
+    for producer in ["a", "b", "c"] {
+      _ = write_bytes(producer, submit.repeat(count) + "nonsense\n", 0s)
+    }
+
+    wait(50s)
+    expect send("early", submit) == "bye busy\n"
+    expect send("operator", "status\n").starts_with("used=64 ")
+
+    if does_read { expect send("a", "").ends_with("full\nbye bad-request\n") }
+    wait(if does_read { 1s } else { 20s })
+    expect send("late", submit) == "full\n"
+  })
+}

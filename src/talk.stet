@@ -9,6 +9,7 @@ import ./completion { Completion, Form }
 import ./delivery
 import ./ledger { Deliveries }
 import ./protocol
+import ./refusal
 import ./relay { Relay }
 import ./room
 import ./seats { Role, Seat, Seating }
@@ -43,15 +44,28 @@ pub fn handle_connection(edit connection: listener.Connection) {
     fail reason
   }
 
-  if is_consumer(seat) { delivery.finish(connection.socket, is_aborted: false) }
+  refusal.let_go(connection.socket, seat?.role)
 }
 
 fn is_consumer(seat: Seat?) -> Bool { seat?.role is some(:consumer(_)) }
 
+// Returns once the client has been refused and sent its goodbye. Any other ending is a failure.
 fn answer_requests(edit connection: listener.Connection, edit seat: Seat?) {
-  var unread = Backlog.new()
-  while answer_request(edit connection, edit unread, edit seat) {}
-  delivery.flush(edit connection)
+  var unread = Backlog.new(), goodbye: Str? = none
+  {
+    while answer_request(edit connection, edit unread, edit seat) {}
+  } catch reason {
+    goodbye = match reason {
+      :too_long => bad_request
+      :full if seat is not none => busy
+      else => fail reason
+    }
+  }
+
+  delivery.while_dropping_input(connection.socket, () => {
+    if goodbye is some(line) { connection.send(line) }
+    delivery.flush(edit connection)
+  })
 }
 
 // Reads one line and replies to it. Returns false if the connection has to close.
@@ -143,7 +157,6 @@ fn next_line(edit connection: listener.Connection, edit unread: Backlog) -> List
 // Fails if the client would be past a limit in this role.
 fn take_seat(edit connection: listener.Connection, edit seat: Seat?, role: Role) {
   if edit seat is some(held) {
-    // Its connection closes in the usual way, since a reset could discard an `ok` or a completion.
     if not held.change_role(role) { fail listener.EndReason.full }
     return
   }
@@ -151,24 +164,8 @@ fn take_seat(edit connection: listener.Connection, edit seat: Seat?, role: Role)
   seat = Seating.take_seat(tasks.current_unit(), role)
   if seat is not none { return }
 
-  turn_away(edit connection)
+  refusal.turn_away(edit connection, busy)
   fail listener.EndReason.full
-}
-
-// Says goodbye and closes at once. The listener would keep the connection for seconds if its client
-// went on sending, and enough such clients would fill the room that's been left for others.
-fn turn_away(edit connection: listener.Connection) {
-  connection.flush()
-  _ = Net.write(connection.socket, busy)
-
-  // Closing with unread input would reset the connection, so drop what was sent ahead.
-  var ignored = List<u8>()
-  for _ in 0..backlog.max_size by backlog.small_size {
-    if Net.read_some(connection.socket, edit ignored, backlog.small_size) is not :ok(1..) { break }
-    ignored.clear()
-  }
-
-  Net.close(connection.socket)
 }
 
 fn become_consumer(edit connection: listener.Connection, edit seat: Seat?, form: Form) {
