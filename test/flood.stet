@@ -1,4 +1,4 @@
-// Checks that workers which send pops without end don't slow the other clients much.
+// Checks that clients which send without end, and get no reply to it, don't slow the others much.
 import cores
 import net
 import tasks
@@ -22,7 +22,7 @@ fn Ids.add(edit self, id: Int) -> Bool { @seen.add(id) }
 
 fn Ids.size(self) -> Size { @seen.size }
 
-// Reads completions until this worker has the last of them, or is canceled.
+// Reads completions until the workers have them all, or it's canceled.
 fn read_completions(edit worker: Client) {
   var latest = 0
   while Received.size() < count {
@@ -64,34 +64,57 @@ fn produce(waiting: Size, limit: Duration, what: Str) {
   }
 }
 
-// Returns how long the records take to reach the workers, which have a core of their own.
-fn time_relay(
-  workers: Size,
+// Returns how long a new server takes to relay the records. The other clients have a core of their
+// own, and the producer starts once `waiting` of them are in line.
+fn time_relay<E: Copy>(
+  waiting: Size,
   limit: Duration,
   what: Str,
-  feed: concurrent fn(net.ConnId),
+  others: concurrent fn() fails E,
 ) -> Duration {
-  began = Clock.monotonic()
-  cores.each(2, core => if core == 0 { produce(workers, limit, what) } else { work(workers, feed) })
-  taken = Clock.monotonic() - began
-  check(taken <= limit, "{what} get every record within {limit}")
+  var taken = 0s
+  with_server(1 << 20, _ => {
+    began = Clock.monotonic()
+    cores.each(2, core => if core == 0 { produce(waiting, limit, what) } else { others() })
+    taken = Clock.monotonic() - began
+  })
+
+  check(taken <= limit, "every record arrives within {limit}, beside {what}")
   taken
 }
 
-fn endless_pops_slow_nobody_much(workers: Size) {
-  var usual = 0s
-  with_server(1 << 20, _ => {
-    usual = time_relay(workers, 60s, "workers that stop", socket => {
-      _ = Net.write(socket, "pop\n".repeat(count))
-    })
-  })
+fn send_enough_pops(socket: net.ConnId) { _ = Net.write(socket, "pop\n".repeat(count)) }
 
-  with_server(1 << 20, _ => {
-    _ = time_relay(
-      workers,
-      usual * 10,
-      "{workers} workers with endless pops",
-      socket => flood(socket, "pop\n"),
+// Ten times as long as it takes with workers that send their pops and stop.
+fn time_limit(workers: Size) -> Duration {
+  time_relay(workers, 60s, "workers that stop", () => work(workers, send_enough_pops)) * 10
+}
+
+fn endless_pops_slow_nobody_much(workers: Size, pop: Str) {
+  _ = time_relay(workers, time_limit(workers), "{workers} workers with endless pops", () => {
+    work(workers, socket => flood(socket, pop))
+  })
+}
+
+// Each state in which the server reads a client's input and doesn't answer it.
+type Bystander = waiting_for_a_long_record | refused_with_replies_unread
+
+fn stand_by(bystander: Bystander) {
+  client = Client() catch _ { panic("a bystander connects") }
+  if bystander is :refused_with_replies_unread {
+    _ = Net.write(client.socket, "status\n".repeat(5000) + "nonsense\n")
+  }
+
+  flood(client.socket.id(), "pop long\n")
+}
+
+fn bystanders_slow_nobody_much(bystander: Bystander) {
+  crowd = 8
+  waiting = 1 + if bystander is :waiting_for_a_long_record { crowd } else { 0 }
+  _ = time_relay(waiting, time_limit(1), "clients that are {bystander}", () => {
+    tasks.cancel_when(
+      () => work(1, send_enough_pops),
+      () => tasks.each_index(crowd, _ => stand_by(bystander)),
     )
   })
 }
@@ -110,6 +133,8 @@ fn hang_up_behind_a_flood_is_noticed() {
 }
 
 fn main() {
-  for workers in [1, 4] { endless_pops_slow_nobody_much(workers) }
+  for bystander in Bystander.all { bystanders_slow_nobody_much(bystander) }
+  for workers in [1, 4] { endless_pops_slow_nobody_much(workers, "pop\n") }
+  endless_pops_slow_nobody_much(16, " pop short \r\n")
   with_server(1 << 20, _ => hang_up_behind_a_flood_is_noticed())
 }
