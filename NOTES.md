@@ -76,6 +76,9 @@
 - Any number of pops of one form may follow a waiting pop. The order of mixed forms has to be kept
   (rule 7) in bounded memory (rule 9), so each change of form counts toward the limit on what's sent
   ahead: one byte after a run of up to 31 pops, and one more each time the run is 128 times as long.
+- Beside workers that send one pop without end, 20,000 submits that are sent one at a time take at
+  most ten times as long. Such workers share about 200 MB a second of reading, so a hang-up behind
+  megabytes of pops takes about 20 ms to arrive for each of them.
 - Only so many consumers at a time may have over 16 KiB of that limit in use: about 100 for each GiB
   beyond the ring, and none if the memory limit is under about 90 MiB.
 - A request line is at most 256 bytes, not counting its LF or CR LF. Hex may be in either case, and

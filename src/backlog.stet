@@ -46,8 +46,9 @@ pub fn Backlog.is_too_large(self) -> Bool {
 pub fn Backlog.add(edit self, input: [u8]) {
   @input.add(input)
   while leading_pop(@input.rest()) is some((form, size)) {
-    @input.drop_front(size)
-    @pops.add(form)
+    count = repeats(@input.rest(), size)
+    @input.drop_front(count * size)
+    @pops.add(form, count)
   }
 
   @release_permit_if_small()
@@ -80,6 +81,14 @@ fn leading_pop(input: [u8]) -> (Form, Size)? {
   line = without_cr(input[..end])
   if line.size > protocol.max_line_size { return none }
   if protocol.parse_request(line) is some(:pop(form)) { (form, end + 1) } else { none }
+}
+
+// Counts the copies of its first `size` bytes that the input begins with, rounded down to a power
+// of two. For a worker that's fed one line without end, that's far faster than parsing each.
+fn repeats(input: [u8], size: Size) -> Size {
+  var count = 1
+  while input[count * size..].starts_with(input[..count * size]) { count *= 2 }
+  count
 }
 
 table pop_line(form: Form) -> Str {

@@ -42,6 +42,17 @@ test "a backlog gives the same lines as the plain text that was added" (steps: L
   }
 }
 
+test "a run of one line is counted exactly, wherever it's cut" {
+  (line, count) = (each("pop\n", " pop long\r\n"), each(1..=18))
+  text = line.repeat(count) + "pop short\n" + line.repeat(1000)
+  cut = each(0, 3, line.size * count - 1, line.size * count + 3, text.size - 1)
+  var backlog = Backlog.new()
+  backlog.add(text[..cut])
+  backlog.add(text[cut..])
+  for expected in text.lines() { expect backlog.take_line() == plainly(expected) }
+  expect backlog.is_empty()
+}
+
 test "a backlog doesn't keep the lines that were taken, even if it's never empty" {
   var backlog = Backlog.new()
   backlog.add("status\n")

@@ -3,6 +3,7 @@
 import net
 import tasks
 import server/listener
+import ./intake { Intake }
 import ./ledger { Deliveries }
 
 pub const shutdown_timeout = 4s
@@ -79,8 +80,8 @@ pub fn while_dropping_input<E>(socket: net.ConnId, wait: fn() fails E) {
 
 // Returns when the input ends, or the task is canceled.
 pub fn drop_input(socket: net.ConnId) {
-  var ignored = List<u8>()
-  while Net.read(socket, edit ignored, 4096) is :ok(_) { ignored.clear() }
+  var intake = Intake(socket), ignored = List<u8>()
+  while intake.read(edit ignored) {}
 }
 
 // Returns the deadline for deliveries. The first call leaves out the consumers that are already

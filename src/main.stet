@@ -2,11 +2,13 @@
 import cli
 import net
 import runtime
+import semaphore
 import tasks
 import server/listener
 import ./backlog { PermitPool, Permits }
 import ./budget
 import ./delivery
+import ./intake { Rests }
 import ./ledger { Deliveries, Ledger }
 import ./line
 import ./relay { Relay }
@@ -54,7 +56,9 @@ fn main() {
 
 pub fn serve(address: net.Address, max_connections: Int) {
   listening = talk.options(max_connections)
-  with Seating = Seats(Size(listening.effective_max_connections())), Deliveries = Ledger() {
+  with Seating = Seats(Size(listening.effective_max_connections())),
+      Deliveries = Ledger(),
+      Rests = semaphore.Semaphore.new(1) {
     has_listened = listener.serve(
       address.host,
       address.port,

@@ -7,6 +7,7 @@ import ./backlog { Backlog }
 import ./budget
 import ./completion { Completion, Form }
 import ./delivery
+import ./intake { Intake }
 import ./ledger { Deliveries }
 import ./protocol
 import ./refusal
@@ -287,15 +288,14 @@ fn wait_in_line(
 
 // Returns, and so cancels the wait, only if the backlog is over its limit.
 fn read_ahead(socket: net.ConnId, edit unread: Backlog) {
-  var input = List<u8>()
+  var intake = Intake(socket), input = List<u8>()
   while not unread.is_too_large() {
-    if Net.read(socket, edit input, backlog.small_size) is not :ok(_) {
+    if not intake.read(edit input) {
       _ = tasks.sleep(forever)  // The wait sees a hang-up for itself, now that it has arrived.
       return
     }
 
     unread.add(input)
-    input.clear()
   }
 }
 
