@@ -1,6 +1,6 @@
 // These tests run the real main on a simulated network and clock.
 import tasks
-import server/scenarios { checkpoint, close, send_sigterm, start, wait, write_bytes }
+import server/scenarios { checkpoint, close, reload_config, send_sigterm, start, wait, write_bytes }
 import ./model { PopRequest, RelayModel }
 
 // Starts the server, by default with a ring of four slots, and runs `scenario` against it.
@@ -506,6 +506,20 @@ test "a shutdown adds no second goodbye for a client that's been refused" with s
     send_sigterm()
     expect since.exit_codes() == [0] and since.was_logged(" completions on their way to consumers")
     expect early + receive("a") == popped_up_to(count) + goodbye
+  })
+}
+
+test "SIGHUP changes nothing" with scenarios {
+  with_server(() => {
+    expect submit(short(1)) == "ok\n"
+    expect send("a", "pop long\n") == ""
+    since = checkpoint()
+    for _ in 0..2 { reload_config([]) }  // This only sends SIGHUP.
+    expect status() == "used=16 capacity=64 head=0 tail=16 waiting=1 oldest={short(1)} blocked=0\n"
+
+    send_sigterm()
+    expect receive("a") == "bye stopping\n"
+    expect since.was_logged("stopped with 16 bytes still in the ring")
   })
 }
 

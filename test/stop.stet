@@ -144,6 +144,30 @@ fn only_consumers_with_missing_completions_are_counted() {
   check(3000 - pop_again_and_read(paused) <= count <= 3000, "{count} is for one consumer")
 }
 
+fn sighup_changes_nothing() {
+  server = start_with(0)
+  record = 1.hex(32)
+  var operator = Client(server.port), consumer = Client(server.port)
+  check(operator.ask("submit {record}") == "ok", "a submit")
+  consumer.send("pop long\n")
+  for _ in 0..2 {
+    _ = tasks.sleep(200ms)
+    check(Exec.signal(server.process, :hup, false) is :done, "the signal is sent")
+  }
+
+  _ = tasks.sleep(200ms)
+  status = operator.ask("status") catch _ { panic("failed: the server goes on") }
+  check(
+    status == "used=16 capacity={capacity} head=0 tail=16 waiting=1 oldest={record} blocked=0",
+    "it keeps its ring and its clients",
+  )
+
+  send_sigterm(server)
+  check(consumer.receive() == "bye stopping", "the consumer gets its goodbye")
+  log = read_rest(Exec.stream(server.process, :error) else panic("no log"))
+  check(log.contains("stopped with 16 bytes still in the ring"), "the loss is logged")
+}
+
 // ## Every state that a stop can find a consumer in
 
 // Its completions fit in its own system's buffer, in the two systems' buffers, or in neither.
@@ -226,6 +250,8 @@ fn log_tells_the_truth(load: Load, sequel: Sequel, fate: Fate) {
 }
 
 fn main() {
+  sighup_changes_nothing()
+
   states = Load.all.flat_map(load => Sequel.all.flat_map(sequel => {
     Fate.all.map(fate => (load, sequel, fate))
   }))
