@@ -66,7 +66,7 @@ pub fn serve(address: net.Address, max_connections: Int) {
       port => Console.line("listening on {address.line_with_port(port)}"),
       connection => talk.handle_connection(edit connection),
       talk.send_goodbye,
-      background: watch_for_stop,
+      background: () => { _ = tasks.all(watch_for_stop, ignore_sighup) },
     )
     if not has_listened { tasks.quit(1) }
     log_losses()
@@ -79,6 +79,12 @@ fn watch_for_stop() {
 
   Relay.close_line()
   _ = delivery.begin_stop()
+}
+
+// Unless a program waits for SIGHUP, a closed terminal ends it.
+fn ignore_sighup() {
+  var seen = 0
+  while Reload.wait(seen) is :again(total) { seen = total }
 }
 
 fn log_losses() {
