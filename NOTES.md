@@ -1,13 +1,11 @@
 # Notes
 
 ## Open questions about the spec
-- **May a pop for one size pass an older completion of the other size?** The ticket for `pop short`
-  and `pop long` doesn't say, and SPEC.md has completions popped in submission order. So it may not
-  (rule 1). With a short completion ahead of a long one, `pop long` waits until somebody has taken
-  the short one, and a size that nobody asks for holds up the whole ring.
+None.
 
 ## Rules that must always hold
 1. Every completion that was accepted is popped exactly once, unchanged, in the order of acceptance.
+   So a pop for one size never passes an older completion of the other.
 2. A consumer never receives padding, or anything else that nobody submitted.
 3. No entry straddles the end of the ring. Padding fills the space up to the end first.
 4. Head and tail are multiples of 16 and inside the ring, and the bytes in use never exceed its size.
