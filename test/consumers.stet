@@ -50,7 +50,7 @@ fn consumer_leaves_with_many_pops_unanswered() {
 }
 
 // Its turn comes before the server has read the pops, or the hang-up behind them.
-fn waiting_consumer_that_just_died_takes_nothing(server: exec.Child) {
+fn waiting_consumer_that_just_died_takes_nothing(server: exec.Child, pops: Size) {
   var producer = Client(), consumer = Client()
   check(producer.ask("status").starts_with("used=0 "), "the producer is connected")
   consumer.send("pop\n")
@@ -59,7 +59,7 @@ fn waiting_consumer_that_just_died_takes_nothing(server: exec.Child) {
   check(Exec.signal(server, :stop, false) is :done, "the signal is sent")
   _ = tasks.sleep(100ms)
   producer.send("submit {record(0)}\n")
-  consumer.send("pop\n".repeat(1000))
+  consumer.send("pop\n".repeat(pops))
   Net.shutdown(consumer.socket)
   check(Exec.signal(server, :cont, false) is :done, "the signal is sent")
 
@@ -173,7 +173,12 @@ fn burst_of_new_consumers_keeps_its_order(server: exec.Child, has_to_wait: Bool)
 
 fn main() {
   with_server(64, server => dead_consumer_takes_nothing(server))
-  with_server(64, server => waiting_consumer_that_just_died_takes_nothing(server))
+
+  // The server rests partway through the larger number, which its system can still hold.
+  for pops in [1000, 15_000] {
+    with_server(64, server => waiting_consumer_that_just_died_takes_nothing(server, pops))
+  }
+
   for is_reset in [false, true] {
     with_server(1 << 20, _ => hang_up_behind_many_pops_is_noticed(is_reset))
   }
