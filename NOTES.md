@@ -67,7 +67,8 @@ None.
 - A consumer's connection isn't closed until its system has received all of its completions, unless
   the server stops first.
 - A client whose first `submit`, `put` or `pop` gets `bye busy` is disconnected at once. If it's still
-  sending, its connection is reset after the goodbye.
+  sending, its connection is reset after the goodbye. A producer or a consumer that's refused a place
+  is also disconnected at once, if its system has every reply and it has sent nothing further.
 - Any other refused client has 0.3 seconds after its goodbye to finish sending, and keeps its place
   for that time unless it hangs up. The 60 seconds for a client that stops reading still apply.
 - Clients that are neither producers nor consumers have no limit of their own.

@@ -13,7 +13,15 @@ const grace = 300ms
 // A client that isn't a consumer is given up on if it reads nothing for this long, as in any write.
 const patience = listener.Options {}.write_timeout
 
-// Says goodbye to a client that never had a seat, and closes at once.
+// Whether the client's system has every reply, and the client has sent nothing further.
+pub fn has_nothing_to_lose(edit connection: listener.Connection) -> Bool {
+  delivery.flush(edit connection)
+  Net.unacked_bytes(connection.socket) == 0
+    and connection.buffered_size() == 0
+    and Net.peek(connection.socket) is :quiet
+}
+
+// Says goodbye to a client that has no seat, and closes at once.
 pub fn turn_away(edit connection: listener.Connection, goodbye: Str) {
   connection.flush()
   _ = Net.write(connection.socket, goodbye)

@@ -158,12 +158,16 @@ fn next_line(edit connection: listener.Connection, edit unread: Backlog) -> List
 // Fails if the client would be past a limit in this role.
 fn take_seat(edit connection: listener.Connection, edit seat: Seat?, role: Role) {
   if edit seat is some(held) {
-    if not held.change_role(role) { fail listener.EndReason.full }
-    return
-  }
+    if held.change_role(role) { return }
 
-  seat = Seating.take_seat(tasks.current_unit(), role)
-  if seat is not none { return }
+    // Places are short, so it only keeps its own if closing at once could cost it a reply.
+    if not refusal.has_nothing_to_lose(edit connection) { fail listener.EndReason.full }
+    Deliveries.forget(connection.socket)
+    seat = none
+  } else {
+    seat = Seating.take_seat(tasks.current_unit(), role)
+    if seat is not none { return }
+  }
 
   refusal.turn_away(edit connection, busy)
   fail listener.EndReason.full

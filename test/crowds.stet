@@ -70,6 +70,20 @@ fn worker_for_the_other_size_gets_in(
   check(ask_once("status").starts_with("used="), "an operator gets in beside them all")
 }
 
+fn worker_that_joins_the_crowd_frees_the_last_place_at_once() {
+  for id in 1..=2 {
+    check(ask_once("submit {short(id)}") == "ok", "there's room")
+  }
+
+  crowd = waiting_crowd("pop long", "waiting")
+
+  var worker = Client(), next = Client()
+  check(worker.ask("pop") == "completion {short(1)}", "a plain pop gets the last place")
+  check(worker.ask("pop long") == "bye busy", "it can't keep that place for the crowd's size")
+  check(next.ask("pop short") == "completion {short(2)}", "the next worker gets in")
+  expect_waiting(crowd.size)
+}
+
 fn shares_are_whole_if_nobody_asks_for_a_size() {
   consumers = waiting_crowd("pop", "waiting")
   check(consumers.size == 77, "77 consumers wait")
@@ -152,6 +166,7 @@ fn main() {
     })
   }
 
+  with_small_server(64, () => worker_that_joins_the_crowd_frees_the_last_place_at_once())
   with_small_server(1024, () => shares_are_whole_if_nobody_asks_for_a_size())
 
   mixed_pops = "pop long\npop short\n".repeat(10_000)
