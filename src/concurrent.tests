@@ -1,31 +1,24 @@
 // Several clients act at once on the real server. The test provides the relay's state itself, so
 // that it can watch the ring at every simulated step.
-import cli
 import concurrency_check { Call, Timing }
 import sim { always, set_max_delay }
 import tasks
 import server/scenarios { close, wait, write_bytes_until }
 import ./backlog { PermitPool, Permits }
-import ./main { Options }
 import ./model { PopRequest, RelayModel }
 import ./relay { Relay }
 import ./ring { Ring }
+import ./scene { long, short, with_server_for_relay }
 
 const capacity = 80  // Five slots, so that a few completions wrap the ring or fill it.
 
 with scenarios, Relay = relay.new(capacity), Permits = PermitPool(1)
 
-fn serve() -> u8 {
-  options = cli.read<Options>("ring-relay") catch e { return cli.report(e) }
-  main.serve(options.listen, max_connections: 100)
-  0
-}
-
 // Runs `scenario` against the server, and fails if the ring ever breaks a rule of its layout.
 fn with_watched_server(scenario: fn()) {
   always(
     () => is_aligned(Relay.ring) and has_no_wrapped_entry(Relay.ring),
-    () => scenarios.run(serve, settings: ["--listen", "127.0.0.1:8090"], scenario),
+    () => with_server_for_relay(max_connections: 100, scenario),
   )
 }
 
@@ -96,13 +89,12 @@ fn await_arrival() -> Text {
 
 // Each record is different, so one that's lost, repeated or out of order shows.
 fn act(client: Str, action: Action, id: Int, is_consumer: Bool = false) -> Calls {
-  (short, long) = (id.hex(32), id.hex(32) + (id + 0xe000).hex(32))
   match action {
-    :submit_short => submit(client, short)
-    :submit_long => submit(client, long)
-    :put_short => put(client, id, short, none, is_consumer)
-    :put_long => put(client, id, long, none, is_consumer)
-    :put_or_give_up => put(client, id, long, sim.one_of([1, 60, 300]), is_consumer)
+    :submit_short => submit(client, short(id))
+    :submit_long => submit(client, long(id))
+    :put_short => put(client, id, short(id), none, is_consumer)
+    :put_long => put(client, id, long(id), none, is_consumer)
+    :put_or_give_up => put(client, id, long(id), sim.one_of([1, 60, 300]), is_consumer)
     :pop => pop(client, id, :either, 50s)
     // It may have to wait for a whole ring to be popped.
     :pop_short => pop(client, id, :short, 10m)

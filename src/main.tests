@@ -2,28 +2,21 @@
 import tasks
 import server/scenarios { checkpoint, close, reload_config, send_sigterm, start, wait, write_bytes }
 import ./model { PopRequest, RelayModel }
-
-// Starts the server, by default with a ring of four slots, and runs `scenario` against it.
-fn with_server(capacity: Int = 64, scenario: fn()) {
-  settings = ["--listen", "127.0.0.1:8090", "--capacity", "{capacity}"]
-  scenarios.run(main, settings: settings, scenario)
-}
-
-// Sends text on the named connection, which stays open, and returns what arrives within a second.
-fn send(connection: Str, text: Str) -> Text {
-  write_bytes(connection, text, 1s).bytes().utf8_lossy()
-}
-
-fn receive(connection: Str) -> Text { send(connection, "") }
-
-// Records in hex, which differ for each id.
-fn short(id: Int) -> Text { id.hex(32) }
-
-fn long(id: Int) -> Text { id.hex(32) + (id + 0xe000).hex(32) }
+import ./scene { flags_for, long, popped, receive, send, send_briefly, short, with_server }
 
 fn submit(record: Str) -> Text { send("producer", "submit {record}\n") }
 
-fn popped(record: Str) -> Text { "completion {record}\n" }
+fn status() -> Text { send("operator", "status\n") }
+
+// Submits the short records from 0 up to `count`.
+fn fill(count: Size) {
+  requests = List.filled_by(count, id => "submit {short(id)}\n").join("")
+  expect send("producer", requests) == "ok\n".repeat(count)
+}
+
+fn popped_up_to(count: Size) -> Text { List.filled_by(count, id => popped(short(id))).join("") }
+
+// ## Requests
 
 test "producers share one ring, and are refused when it's full" with scenarios {
   with_server(() => {
@@ -183,11 +176,6 @@ type Consumer = Int where 0 <= it < 4
 type Step = pop(Consumer, PopRequest) | hang_up(Consumer) | submit_short | submit_long
 type Steps = List<Step> where it.size <= 30
 
-// This waits much less than the second after which the line makes up for a missed wake.
-fn send_briefly(connection: Str, text: Str) -> Text {
-  write_bytes(connection, text, 10ms).bytes().utf8_lossy()
-}
-
 test "any pops, hang-ups and submits go as in a plain line, at once" (steps: Steps) with scenarios {
   with_server(() => {
     var model = RelayModel(64), unanswered = List.filled(4, Deque<PopRequest>())
@@ -226,14 +214,6 @@ test "any pops, hang-ups and submits go as in a plain line, at once" (steps: Ste
     }
   })
 }
-
-// Submits the short records from 0 up to `count`.
-fn fill(count: Size) {
-  requests = List.filled_by(count, id => "submit {short(id)}\n").join("")
-  expect send("producer", requests) == "ok\n".repeat(count)
-}
-
-fn popped_up_to(count: Size) -> Text { List.filled_by(count, id => popped(short(id))).join("") }
 
 test "a consumer that stops reading loses nothing, however long it pauses" with scenarios {
   count = 2000  // Their lines are more than the simulated network holds.
@@ -403,8 +383,6 @@ test "a pop for one size ends at a hang-up or a stop, like any other" with scena
 
 // ## The operator
 
-fn status() -> Text { send("operator", "status\n") }
-
 test "the fill level counts padding, and the oldest entry is never padding" with scenarios {
   with_server(() => {
     expect status() == "used=0 capacity=64 head=0 tail=0 waiting=0 oldest=none blocked=0\n"
@@ -524,7 +502,7 @@ test "SIGHUP changes nothing" with scenarios {
 }
 
 test "a capacity that's out of range or misaligned is a bad option" with scenarios {
-  flags = ["--listen", "127.0.0.1:8090", "--capacity", each("0", "32", "50", "1073741840")]
+  flags = flags_for(each(0, 32, 50, 1_073_741_840))
   scenarios.run(main, autostart: false, settings: flags, () => {
     since = checkpoint()
     start([])

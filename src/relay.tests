@@ -1,6 +1,7 @@
 import codec
 import ./model { PopRequest, RelayModel }
 import ./protocol
+import ./scene { long, short }
 
 type Producer = Int where 0 <= it < 4
 type Length = short | long
@@ -8,7 +9,7 @@ type Step = submit(Length) | put(Producer, Length) | leave(Producer) | pop(PopRe
 type SlotCount = Int where 3 <= it <= 6
 
 fn record(id: Int, length: Length) -> Text {
-  id.hex(if length is :short { 32 } else { 64 })
+  if length is :short { short(id) } else { long(id) }
 }
 
 fn completion_of(digits: Str) -> Completion {

@@ -2,13 +2,9 @@
 import net
 import tasks
 import server/scenarios { checkpoint, send_sigterm, wait }
-import ./main
+import ./scene { all_popped, long, popped, short, with_server }
 
 with scenarios
-
-fn with_server(scenario: fn()) {
-  scenarios.run(main.main, settings: ["--listen", "127.0.0.1:8090", "--capacity", "64"], scenario)
-}
 
 // A scene's named connections can't be half closed or reset, so these tests use sockets.
 fn connect() -> net.Conn {
@@ -27,18 +23,12 @@ fn send(client: net.Conn, text: Str) -> Text {
   receive(client)
 }
 
-fn short(id: Int) -> Text { id.hex(32) }
-
-fn long(id: Int) -> Text { id.hex(32) + (id + 0xe000).hex(32) }
-
 fn puts(records: [Text]) -> Text { records.map(record => "put {record}\n").join("") }
-
-fn popped(records: [Text]) -> Text { records.map(record => "completion {record}\n").join("") }
 
 fn shorts(count: Size) -> List<Text> { List.filled_by(count, index => short(index + 1)) }
 
 // Puts the short records from 1 to `count` into the ring.
-fn fill(count: Size) {
+fn put_shorts(count: Size) {
   expect send(connect(), puts(shorts(count))) == "ok\n".repeat(count)
 }
 
@@ -75,26 +65,26 @@ test "nobody passes the first in line, even with a record that would fit" {
     expect send(a, "put {long(5)}\n") == ""
     b = blocked_by("put {short(6)}\n")
 
-    expect pop(1) == popped([short(1)])
+    expect pop(1) == popped(short(1))
     expect receive(a) == "" and receive(b) == ""
     expect send(c, "submit {short(7)}\nput {short(7)} 0\n") == "full\nfull\n"
     expect status() == "used=48 capacity=64 head=16 tail=0 waiting=0 oldest={short(2)} blocked=2\n"
 
-    expect pop(1) == popped([short(2)])
+    expect pop(1) == popped(short(2))
     expect receive(a) == "ok\n" and receive(b) == ""
-    expect pop(1) == popped([short(3)])
+    expect pop(1) == popped(short(3))
     expect receive(b) == "ok\n"
-    expect pop(4) == popped([short(4), long(5), short(6)])
+    expect pop(4) == all_popped([short(4), long(5), short(6)])
   })
 }
 
 test "a waiting record needs room for its padding, which isn't laid until then" {
   with_server(() => {
-    fill(3)
+    put_shorts(3)
     a = blocked_by("put {long(4)}\n")
-    expect pop(1) == popped([short(1)])
+    expect pop(1) == popped(short(1))
     expect status() == "used=32 capacity=64 head=16 tail=48 waiting=0 oldest={short(2)} blocked=1\n"
-    expect pop(1) == popped([short(2)])
+    expect pop(1) == popped(short(2))
     expect receive(a) == "ok\n"
     expect status() == "used=64 capacity=64 head=32 tail=32 waiting=0 oldest={short(3)} blocked=0\n"
   })
@@ -105,7 +95,7 @@ test "each put that was sent ahead joins the back of the line, and holds no repl
     a = connect()
     expect send(a, puts(shorts(6)) + "status\n") == "ok\n".repeat(4)
     b = blocked_by("put {short(7)}\n")
-    expect pop(7) == popped([1, 2, 3, 4, 5, 7, 6].map(id => short(id)))
+    expect pop(7) == all_popped([1, 2, 3, 4, 5, 7, 6].map(id => short(id)))
     expect receive(b) == "ok\n"
     expect receive(a)
       == "ok\nok\nused=64 capacity=64 head=48 tail=48 waiting=0 oldest={short(4)} blocked=0\n"
@@ -114,19 +104,19 @@ test "each put that was sent ahead joins the back of the line, and holds no repl
 
 test "pops for one size make room for a waiting producer" {
   with_server(() => {
-    fill(4)
+    put_shorts(4)
     (a, p) = (blocked_by("put {long(5)}\n"), connect())
-    expect send(p, "pop short\npop short\n") == popped(shorts(2))
+    expect send(p, "pop short\npop short\n") == all_popped(shorts(2))
     expect receive(a) == "ok\n"
-    expect send(p, "pop short\npop short\npop long\n") == popped([short(3), short(4), long(5)])
+    expect send(p, "pop short\npop short\npop long\n") == all_popped([short(3), short(4), long(5)])
   })
 }
 
 test "a consumer's put is a submit" {
   with_server(() => {
-    fill(4)
+    put_shorts(4)
     client = connect()
-    expect send(client, "pop\nput {short(5)}\n") == popped([short(1)]) + "ok\n"
+    expect send(client, "pop\nput {short(5)}\n") == popped(short(1)) + "ok\n"
     expect send(client, "put {short(6)}\nput {short(6)} 1000\n") == "full\nfull\n"
     expect status().ends_with(" blocked=0\n")
   })
@@ -136,10 +126,10 @@ test "a producer waits as long as it takes, and isn't idle meanwhile" {
   next = "put {short(6)}\n"
   cut = each(0, 10)
   with_server(() => {
-    fill(4)
+    put_shorts(4)
     a = blocked_by("put {short(5)}\n" + next[..cut])
     wait(2h)
-    expect pop(2) == popped(shorts(2))
+    expect pop(2) == all_popped(shorts(2))
     wait(59s)
     expect send(a, next[cut..]) == "ok\nok\n"
     wait(61s)
@@ -149,23 +139,23 @@ test "a producer waits as long as it takes, and isn't idle meanwhile" {
 
 test "a producer that shuts down its sending side keeps its place, and gets its replies" {
   with_server(() => {
-    fill(4)
+    put_shorts(4)
     a = blocked_by(puts([short(5), short(7)]))
     Net.shutdown(a)
     b = blocked_by("put {short(6)}\n")
     wait(2m)
-    expect pop(7) == popped(shorts(7))
+    expect pop(7) == all_popped(shorts(7))
     expect receive(a) == "ok\nok\n" and receive(b) == "ok\n"
   })
 }
 
 test "a pop behind a waiting put takes nothing once its client has hung up" {
   with_server(() => {
-    fill(4)
+    put_shorts(4)
     a = blocked_by("put {short(5)}\npop\n")
     Net.shutdown(a)
     wait(1s)
-    expect pop(5) == popped(shorts(5))
+    expect pop(5) == all_popped(shorts(5))
     expect receive(a) == "ok\n"
   })
 }
@@ -174,7 +164,7 @@ test "a pop behind a waiting put takes nothing once its client has hung up" {
 
 test "when the first in line runs out of time, its record is dropped and the next is accepted" {
   with_server(() => {
-    fill(3)
+    put_shorts(3)
     began = Clock.monotonic()
     a = blocked_by("put {long(4)} 500\n")
     b = blocked_by("put {short(5)}\n")
@@ -183,15 +173,15 @@ test "when the first in line runs out of time, its record is dropped and the nex
     expect receive(b) == "ok\n"
 
     expect send(a, "put {short(6)} 3600000\n") == ""
-    expect pop(1) == popped([short(1)])
+    expect pop(1) == popped(short(1))
     expect receive(a) == "ok\n"
-    expect pop(5) == popped([2, 3, 5, 6].map(id => short(id)))
+    expect pop(5) == all_popped([2, 3, 5, 6].map(id => short(id)))
   })
 }
 
 test "a put's time starts when the one ahead of it is done" {
   with_server(() => {
-    fill(4)
+    put_shorts(4)
     a = blocked_by("put {short(5)} 3600000\nput {short(6)} 0001000\n")
     wait(1h - 100ms)
     expect receive(a) == ""
@@ -205,12 +195,12 @@ test "a put's time starts when the one ahead of it is done" {
 test "a producer that isn't reading its replies doesn't hold up the line" {
   is_timed = each(false, true)
   with_server(() => {
-    fill(3)
+    put_shorts(3)
     put = if is_timed { "put {long(4)} 500\n" } else { "put {long(4)}\n" }
     a = blocked_while_not_reading(put)
     b = blocked_by("put {short(5)}\n")
     expect status().ends_with(" blocked=2\n")
-    if is_timed { wait(500ms) } else { expect pop(3) == popped(shorts(3)) }
+    if is_timed { wait(500ms) } else { expect pop(3) == all_popped(shorts(3)) }
     expect receive(b) == "ok\n"
 
     replies = receive(a)
@@ -224,14 +214,14 @@ test "a producer that isn't reading its replies doesn't hold up the line" {
 test "when the first in line is reset, its record is dropped and the next is accepted" {
   sent_ahead = each(0, 1000)
   with_server(() => {
-    fill(3)
+    put_shorts(3)
     a = blocked_by(puts([long(4)]) + puts([short(9)]).repeat(sent_ahead))
     b = blocked_by("put {short(5)}\n")
     c = blocked_by("put {short(6)}\n")
     net.reset(a)
     expect receive(b) == "ok\n"
     expect status() == "used=64 capacity=64 head=0 tail=0 waiting=0 oldest={short(1)} blocked=1\n"
-    expect pop(6) == popped([1, 2, 3, 5, 6].map(id => short(id)))
+    expect pop(6) == all_popped([1, 2, 3, 5, 6].map(id => short(id)))
     expect receive(c) == "ok\n"
   })
 }
@@ -259,7 +249,7 @@ test "a stop says goodbye to waiting producers, and doesn't log their records" {
 
 test "a put that races a stop gets ok exactly if its record went into the ring" {
   with_server(() => {
-    fill(4)
+    put_shorts(4)
     a = blocked_by(puts([short(5), short(6)]))
     consumer = connect()
     expect send(consumer, "status\n").ends_with(" blocked=1\n")
@@ -279,7 +269,7 @@ test "a put that races a stop gets ok exactly if its record went into the ring" 
 
 test "a stop logs a record that was accepted from the line, and not the one behind it" {
   with_server(() => {
-    fill(3)
+    put_shorts(3)
     a = blocked_by("put {long(4)}\n")
     b = blocked_by("put {short(5)}\n")
     c = blocked_by("put {short(6)}\n")
@@ -296,7 +286,7 @@ test "a stop logs a record that was accepted from the line, and not the one behi
 
 test "a stop ends in time even if a waiting producer isn't reading its replies" {
   with_server(() => {
-    fill(4)
+    put_shorts(4)
     _a = blocked_while_not_reading("put {short(5)}\n")
     expect status().ends_with(" blocked=1\n")
     since = checkpoint()

@@ -1,27 +1,14 @@
 // Clients come and go on a server that has only a few connections.
-import cli
 import tasks
 import server/scenarios { close, wait, write_bytes }
 import ./backlog { PermitPool, Permits }
-import ./main { Options }
 import ./model { PopRequest, RelayModel }
 import ./relay { Relay }
+import ./scene { popped, send_briefly, short, with_server_for_relay }
 
 const capacity = 64
 
 with scenarios, Relay = relay.new(capacity), Permits = PermitPool(1)
-
-fn with_server(max_connections: Int, scenario: fn()) {
-  scenarios.run(() => serve(max_connections), settings: ["--listen", "127.0.0.1:8090"], scenario)
-}
-
-fn serve(max_connections: Int) -> u8 {
-  options = cli.read<Options>("ring-relay") catch e { return cli.report(e) }
-  main.serve(options.listen, max_connections)
-  0
-}
-
-fn send(client: Str, text: Str) -> Text { write_bytes(client, text, 10ms).bytes().utf8_lossy() }
 
 fn hang_up(client: Str) {
   close(client)
@@ -97,8 +84,8 @@ fn World.ask(edit self, client: Int, request: Request) {
   if @is_waiting(client) { return }
 
   @records += 1
-  record = @records.hex(32)
-  reply = send("client-{client}", match request {
+  record = short(@records)
+  reply = send_briefly("client-{client}", match request {
     :submit => "submit {record}\n"
     :put => "put {record}\n"
     :pop(pop) => "{pop.text}\n"
@@ -121,11 +108,11 @@ fn World.ask(edit self, client: Int, request: Request) {
   }
 
   while @relay.next_consumer() is some(first) and @relay.serve(first) is some(completion) {
-    expect send("client-{first}", "") == completion
+    expect send_briefly("client-{first}", "") == completion
   }
 
   while @relay.accepted.first() is some(producer) {
-    expect send("client-{producer}", "") == @relay.end_put(producer)
+    expect send_briefly("client-{producer}", "") == @relay.end_put(producer)
   }
 }
 
@@ -137,8 +124,8 @@ fn World.expect_a_way_in(self) {
 
   (crowd, other) = each((PopRequest.long, "pop short\n"), (PopRequest.short, "pop long\n"))
   if consumers.all((_, pop) => pop == crowd) {
-    expect send("newcomer", other) != "bye busy\n"
-    expect send("operator", "status\n").starts_with("used=")
+    expect send_briefly("newcomer", other) != "bye busy\n"
+    expect send_briefly("operator", "status\n").starts_with("used=")
   }
 }
 
@@ -146,7 +133,7 @@ test "whoever comes and goes, each kind keeps to its share, and leaves a way in 
   max_connections: MaxConnections,
   steps: Steps,
 ) {
-  with_server(max_connections, () => {
+  with_server_for_relay(max_connections, () => {
     var world = World { clients: Clients { max_connections }, relay: RelayModel(capacity) }
     for step in steps {
       match step {
@@ -156,12 +143,12 @@ test "whoever comes and goes, each kind keeps to its share, and leaves a way in 
         :hang_up(client) | :send_nonsense(client) if world.relay.has_put(client) => {}
         :hang_up(client) => if world.clients.has(client) { world.leave(client) }
         :send_nonsense(client) => {
-          _ = send("client-{client}", "nonsense\n")
+          _ = send_briefly("client-{client}", "nonsense\n")
           world.leave(client)
         }
       }
 
-      expect send("operator", "status\n") == world.relay.status()
+      expect send_briefly("operator", "status\n") == world.relay.status()
       hang_up("operator")
     }
 
@@ -183,41 +170,44 @@ fn rush(name: Str, count: Size, request: Str) -> List<Text> {
 }
 
 test "clients that come at the same time get no more seats than there are" {
-  record = 1.hex(32)
-  with_server(12, () => {
+  record = short(1)
+  with_server_for_relay(12, () => {
     submits = rush("producer", 12, "submit {record}\n").sorted()
     expect submits.join("") == "bye busy\n".repeat(3) + "full\n".repeat(5) + "ok\n".repeat(4)
 
     pops = rush("consumer", 3, "pop\n").sorted()
-    expect pops.join("") == "bye busy\n" + "completion {record}\n".repeat(2)
-    expect send("operator", "status\n").starts_with("used=32 ")
+    expect pops.join("") == "bye busy\n" + popped(record).repeat(2)
+    expect send_briefly("operator", "status\n").starts_with("used=32 ")
   })
 }
 
 test "workers for one size that come at the same time leave a place for the other size" {
   (crowd, other) = each(("pop long\n", "pop short\n"), ("pop short\n", "pop long\n"))
-  with_server(12, () => {
+  with_server_for_relay(12, () => {
     expect rush("worker", 12, crowd).join("") == "bye busy\n".repeat(4)
     expect rush("other", 2, other).join("") == "bye busy\n"
-    expect send("operator", "status\n").contains(" waiting=9 ")
+    expect send_briefly("operator", "status\n").contains(" waiting=9 ")
   })
 }
 
 test "a refused producer keeps its seat until it has its replies, or reads none for a minute" {
   count = 10_000  // Their replies are more than its own system holds.
-  submit = "submit {1.hex(32)}\n"
+  submit = "submit {short(1)}\n"
   does_read = each(false, true)
-  with_server(5, () => {
+  with_server_for_relay(5, () => {
     for producer in ["a", "b", "c"] {
       _ = write_bytes(producer, submit.repeat(count) + "nonsense\n", 0s)
     }
 
     wait(50s)
-    expect send("early", submit) == "bye busy\n"
-    expect send("operator", "status\n").starts_with("used=64 ")
+    expect send_briefly("early", submit) == "bye busy\n"
+    expect send_briefly("operator", "status\n").starts_with("used=64 ")
 
-    if does_read { expect send("a", "").ends_with("full\nbye bad-request\n") }
+    if does_read {
+      expect send_briefly("a", "").ends_with("full\nbye bad-request\n")
+    }
+
     wait(if does_read { 1s } else { 20s })
-    expect send("late", submit) == "full\n"
+    expect send_briefly("late", submit) == "full\n"
   })
 }
