@@ -76,7 +76,7 @@ fn RelayModel.accept_what_fits(edit self) {
   }
 }
 
-pub fn RelayModel.join(edit self, consumer: Int, request: PopRequest = :either) {
+pub fn RelayModel.join(edit self, consumer: Int, request: PopRequest) {
   @line.push(Pop { consumer, size: request.size })
 }
 

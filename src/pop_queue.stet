@@ -19,7 +19,7 @@ pub fn PopQueue.is_empty(self) -> Bool { @first.count == 0 and @size() == 0 and 
 // The bytes that it keeps.
 pub fn PopQueue.size(self) -> Size { @middle.size() }
 
-pub fn PopQueue.add(edit self, form: Form, count: Size = 1) {
+pub fn PopQueue.add(edit self, form: Form, count: Size) {
   if form != @last.form {
     if @last.count > 0 { @middle.add(packed(@last)) }
     @last = Run { form }

@@ -16,7 +16,7 @@ test "a queue gives the same forms as a plain one" (steps: Steps) {
   for step in steps {
     match step {
       :add(form, length) => for _ in 0..length.count {
-        queue.add(form)
+        queue.add(form, 1)
         model.push_back(form)
       }
       :remove(length) => for _ in 0..length.count {
@@ -35,8 +35,8 @@ test "a run takes no room until the form changes, and then very little" {
   form = each(Form.all)
   (count, bytes) = each((1, 1), (31, 1), (32, 2), (4095, 2), (4096, 3), (524_288, 4))
   var queue = PopQueue.new()
-  for _ in 0..count { queue.add(form) }
+  for _ in 0..count { queue.add(form, 1) }
   expect queue.size() == 0
-  queue.add(if form is :short { :long } else { :short })
+  queue.add(if form is :short { :long } else { :short }, 1)
   expect queue.size() == bytes
 }
