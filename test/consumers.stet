@@ -2,7 +2,7 @@
 import exec
 import net
 import tasks
-import ./harness { Client, check, expect_waiting, fill, record, with_server }
+import ./harness { Client, check, expect_waiting, record, send_signal, submit_records, with_server }
 
 fn dead_consumer_takes_nothing(server: exec.Child) {
   var producer = Client()
@@ -11,11 +11,11 @@ fn dead_consumer_takes_nothing(server: exec.Child) {
   }
 
   // Pause the server, so that the requests and the hang-up reach it together.
-  check(Exec.signal(server, :stop, false) is :done, "the signal is sent")
+  send_signal(server, :stop)
   var consumer = Client()
   consumer.send("pop\npop\n")
   Net.shutdown(consumer.socket)
-  check(Exec.signal(server, :cont, false) is :done, "the signal is sent")
+  send_signal(server, :cont)
 
   check(consumer.socket.next() is none, "a consumer that has hung up is sent nothing")
   for id in 0..2 {
@@ -33,20 +33,19 @@ fn hang_up_behind_many_pops_is_noticed(is_reset: Bool) {
   if is_reset { net.reset(consumer.socket) } else { Net.close(consumer.socket) }
   expect_waiting(0)
 
-  fill(100)
+  submit_records(100)
   var other = Client()
   other.send("pop\n".repeat(100))
   other.expect_records(100)
 }
 
 fn consumer_leaves_with_many_pops_unanswered() {
-  fill(20_000)
+  submit_records(20_000)
   var consumer = Client()
   consumer.send("pop\n".repeat(50_000))
   consumer.expect_records(20_000)
   consumer.send(many_pops())
-  Net.shutdown(consumer.socket)
-  check(consumer.socket.next() is none, "the connection ends")
+  consumer.leave()
 }
 
 // Its turn comes before the server has read the pops, or the hang-up behind them.
@@ -56,12 +55,12 @@ fn waiting_consumer_that_just_died_takes_nothing(server: exec.Child, pops: Size)
   consumer.send("pop\n")
   expect_waiting(1)
 
-  check(Exec.signal(server, :stop, false) is :done, "the signal is sent")
+  send_signal(server, :stop)
   _ = tasks.sleep(100ms)
   producer.send("submit {record(0)}\n")
   consumer.send("pop\n".repeat(pops))
   Net.shutdown(consumer.socket)
-  check(Exec.signal(server, :cont, false) is :done, "the signal is sent")
+  send_signal(server, :cont)
 
   check(producer.receive() == "ok", "a submit")
   check(consumer.socket.next() is none, "a consumer that has hung up is sent nothing")
@@ -75,7 +74,7 @@ fn largest_backlog_is_answered() {
     consumer.send("pop\n" + "status \n".repeat(count))
     expect_waiting(1)
     _ = tasks.sleep(100ms)
-    fill(1)
+    submit_records(1)
     consumer.expect_records(1)
     for _ in 0..count { check(consumer.receive().starts_with("used=0 "), "a status") }
   }
@@ -103,7 +102,7 @@ fn waiting_consumers_leave_room_for_a_producer() {
 
 // Consumers that aren't waiting count too, since one that stops reading is never disconnected.
 fn served_consumers_leave_room_for_a_producer() {
-  fill(4000)
+  submit_records(4000)
   var consumers = List<Client>()
   loop {
     var consumer = Client()
@@ -118,8 +117,7 @@ fn served_consumers_leave_room_for_a_producer() {
   var producer = Client()
   check(producer.ask("submit {record(1)}") == "ok", "a producer still gets in")
 
-  Net.shutdown(consumers[0].socket)
-  check(consumers[0].socket.next() is none, "a consumer leaves")
+  consumers[0].leave()
   check(producer.ask("pop") == "completion {record(served)}", "another takes its place")
 
   // This one dies while the server is waiting to deliver its completions.
@@ -135,7 +133,7 @@ fn served_consumers_leave_room_for_a_producer() {
 // at the server when that has finished with the connection.
 fn goodbye_discards_no_completions() {
   count = 3000
-  fill(count)
+  submit_records(count)
   var consumer = Client()
   consumer.send("pop\n".repeat(count) + "nonsense\n")
   _ = tasks.sleep(4s)  // This is longer than the listener keeps a finished connection.
@@ -150,9 +148,9 @@ fn goodbye_discards_no_completions() {
 // A pool of consumers starts up, and its connections are all there before the server takes any.
 fn burst_of_new_consumers_keeps_its_order(server: exec.Child, has_to_wait: Bool) {
   count = 100
-  if not has_to_wait { fill(count) }
+  if not has_to_wait { submit_records(count) }
 
-  check(Exec.signal(server, :stop, false) is :done, "the signal is sent")
+  send_signal(server, :stop)
   var consumers = List<Client>()
   for _ in 0..count {
     var consumer = Client()
@@ -160,10 +158,10 @@ fn burst_of_new_consumers_keeps_its_order(server: exec.Child, has_to_wait: Bool)
     consumers.push(consumer)
   }
 
-  check(Exec.signal(server, :cont, false) is :done, "the signal is sent")
+  send_signal(server, :cont)
   if has_to_wait {
     expect_waiting(count)
-    fill(count)
+    submit_records(count)
   }
 
   for id, edit consumer in consumers {

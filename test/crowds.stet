@@ -1,24 +1,7 @@
 // Checks that no crowd of clients can halt a small server, which allows 103 connections.
 import net
 import tasks
-import ./harness { Client, check, expect_waiting, with_server }
-
-fn with_small_server<E>(capacity: Int, work: fn() fails E) {
-  with_server(capacity, memory: 64 << 20, _ => work())
-}
-
-fn short(id: Int) -> Text { id.hex(32) }
-
-fn long(id: Int) -> Text { id.hex(64) }
-
-// Returns the reply to a new client's only request, once that client has left.
-fn ask_once(request: Str) -> Text {
-  var client = Client()
-  reply = client.ask(request)
-  Net.shutdown(client.socket)
-  _ = client.socket.next()
-  reply
-}
+import ./harness { Client, ask_once, check, expect_waiting, long, short, with_small_server }
 
 // Clients come one at a time and send `request`, until one gets `bye busy`. Returns the others,
 // which are waiting, and which the status counts in `field`.
@@ -167,12 +150,9 @@ fn main() {
   }
 
   with_small_server(64, () => worker_that_joins_the_crowd_frees_the_last_place_at_once())
-  with_small_server(1024, () => shares_are_whole_if_nobody_asks_for_a_size())
+  with_small_server(() => shares_are_whole_if_nobody_asks_for_a_size())
 
   mixed_pops = "pop long\npop short\n".repeat(10_000)
-  with_small_server(
-    1024,
-    () => refused_crowd_keeps_nobody_out(77, id => "submit {short(id)}\npop\n"),
-  )
-  with_small_server(1024, () => refused_crowd_keeps_nobody_out(76, _ => mixed_pops))
+  with_small_server(() => refused_crowd_keeps_nobody_out(77, id => "submit {short(id)}\npop\n"))
+  with_small_server(() => refused_crowd_keeps_nobody_out(76, _ => mixed_pops))
 }

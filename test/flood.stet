@@ -2,11 +2,9 @@
 import cores
 import net
 import tasks
-import ./harness { Client, check, expect_waiting, with_server }
+import ./harness { Client, check, expect_waiting, short, with_server }
 
 const count = 20_000
-
-fn short(id: Int) -> Text { id.hex(32) }
 
 // Sends `text` again and again, as fast as it can, until it's canceled.
 fn flood(socket: net.ConnId, text: Str) {
@@ -124,8 +122,7 @@ fn hang_up_behind_a_flood_is_noticed() {
   block = "pop\n".repeat(16_384)
   end = Clock.monotonic() + 2s
   while Clock.monotonic() < end { worker.send(block) }
-  Net.shutdown(worker.socket)
-  check(worker.socket.next() is none, "the connection ends with no completion")
+  worker.leave()
 
   check(other.ask("submit {short(1)}") == "ok", "a submit")
   var consumer = Client()

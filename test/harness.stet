@@ -1,14 +1,17 @@
-// Starts the built server for a script, and talks to it. Its path is in PROGRAM, and a free port is
-// in PORT.
+// What the scripts share. It starts the built server, whose path is in PROGRAM, and talks to it.
+// Wherever a `port` is left out, it's the free one in PORT.
 import exec
 import net
 import settings
 import tasks
+import unix
 import server/listener
 
 pub fn check(holds: Bool, what: Str) {
   if not holds { panic("failed: {what}") }
 }
+
+// ## The server
 
 // `memory` is the server's memory limit, in bytes, and `log` is where its log goes. With a `port`
 // of 0, the system picks one.
@@ -37,6 +40,8 @@ pub fn start_server(
   server
 }
 
+fn server_port() -> net.Port { settings.port("PORT") else panic("PORT isn't set") }
+
 pub fn is_listening(server: exec.Child) -> Bool { Exec.stream(server, :output)?.next() is not none }
 
 // Waits until a server that was started with a `port` of 0 is listening, and returns where.
@@ -59,7 +64,27 @@ pub fn with_server<E>(
   check(exec.stop(server, :term, 10s) is :exited(0), "the server stops cleanly")
 }
 
-fn server_port() -> net.Port { settings.port("PORT") else panic("PORT isn't set") }
+// This one allows 103 connections. By default, its ring holds 64 short records.
+pub fn with_small_server<E>(capacity: Int = 1024, work: fn() fails E) {
+  with_server(capacity, memory: 64 << 20, _ => work())
+}
+
+pub fn send_signal(server: exec.Child, signal: unix.SignalKind) {
+  check(Exec.signal(server, signal, false) is :done, "the signal is sent")
+}
+
+// ## Records, in hex
+
+pub fn short(id: Int) -> Text { id.hex(32) }
+
+pub fn long(id: Int) -> Text { id.hex(64) }
+
+// Every third record is short, so the long ones keep arriving at the last slot.
+pub fn record(id: Int) -> Text {
+  if id % 3 == 0 { short(id) } else { id.hex(32) + (id + 1).hex(32) }
+}
+
+// ## Clients
 
 pub type Client { pub socket: net.Conn, lines: listener.Connection }
 
@@ -81,13 +106,22 @@ pub fn Client.ask(edit self, line: Str) -> Text {
   @receive()
 }
 
-// Every third record is short, so the long ones keep arriving at the last slot.
-pub fn record(id: Int) -> Text {
-  if id % 3 == 0 { id.hex(32) } else { id.hex(32) + (id + 1).hex(32) }
+// Shuts down its sending side, and returns once the server has closed with nothing more to say.
+pub fn Client.leave(self) {
+  Net.shutdown(@socket)
+  check(@socket.next() is none, "the connection ends, and nothing more is sent")
+}
+
+// Returns the reply to a new client's only request, once that client has left.
+pub fn ask_once(request: Str) -> Text {
+  var client = Client()
+  reply = client.ask(request)
+  client.leave()
+  reply
 }
 
 // Submits the records from 0 up to `count`.
-pub fn fill(count: Int) {
+pub fn submit_records(count: Int) {
   var producer = Client()
   for start in 0..count by 500 {
     for id in start..min(start + 500, count) { producer.lines.send("submit {record(id)}\n") }
@@ -95,25 +129,54 @@ pub fn fill(count: Int) {
   }
 }
 
-// Reads the records that `fill` submitted, from 0 up to `count`.
+// Reads what `submit_records` submitted, from 0 up to `count`.
 pub fn Client.expect_records(edit self, count: Int) {
   for id in 0..count {
     check(@receive() == "completion {record(id)}", "nothing was lost")
   }
 }
 
+// Puts the short records from 1 to `count` into the ring, and leaves.
+pub fn put_shorts(count: Int) {
+  var producer = Client()
+  for id in 1..=count {
+    check(producer.ask("put {short(id)}") == "ok", "there's room")
+  }
+
+  producer.leave()
+}
+
+// Returns a new producer, once it's in line at `position`, counting from 1.
+pub fn blocked_by(record: Str, position: Int) -> Client {
+  var producer = Client()
+  producer.send("put {record}\n")
+  expect_blocked(position)
+  producer
+}
+
+// Sends puts behind a waiting one, until the systems' buffers are full.
+pub fn Client.put_far_ahead(self) {
+  puts = "put {short(0)}\n".repeat(200_000)
+  check(tasks.limit_waits(300ms, () => Net.write(@socket, puts)) is :timed_out, "it's slowed")
+}
+
+// ## The status
+
 // Returns once the server has that many consumers waiting.
-pub fn expect_waiting(count: Int) { await_status("waiting={count}") }
+pub fn expect_waiting(count: Int) { await_status("waiting", waiting => waiting == count) }
 
 // Returns once the server has that many producers in line.
-pub fn expect_blocked(count: Int) { await_status("blocked={count}") }
+pub fn expect_blocked(count: Int) { await_status("blocked", blocked => blocked == count) }
 
-fn await_status(field: Str) {
-  var operator = Client()
+// Returns once one of the status's numbers is as expected, which has to be in about ten seconds.
+pub fn await_status(field: Str, port: net.Port? = none, is_expected: fn(Int) -> Bool) {
+  var operator = Client(port), status = ""
   for _ in 0..1000 {
-    if operator.ask("status").words().has(field) { return }
+    status = operator.ask("status")
+    numbers = status.words().filter_map(word => word.strip_prefix("{field}=")?.to_int())
+    if numbers.any(number => is_expected(number)) { return }
     _ = tasks.sleep(10ms)
   }
 
-  panic("failed: the status has {field}")
+  panic("failed: {field} becomes as expected, and the last status was {status}")
 }

@@ -3,7 +3,7 @@ import exec
 import net
 import tasks
 import ./harness {
-  Client, check, expect_waiting, fill, is_listening, record, start_server, with_server,
+  Client, check, expect_waiting, is_listening, record, start_server, submit_records, with_server,
 }
 
 // That many lines of this make 1 MiB, which is the most that may follow a waiting pop.
@@ -19,7 +19,7 @@ fn answered_requests_take_no_memory() {
     consumer.send("pop\n" + long_status().repeat(largest_backlog))
     expect_waiting(1)
     _ = tasks.sleep(20ms)
-    fill(1)
+    submit_records(1)
     consumer.expect_records(1)
     for _ in 0..largest_backlog { check(consumer.receive().starts_with("used=0 "), "a status") }
     consumers.push(consumer)
@@ -47,7 +47,7 @@ fn consumers_leave_room_for_a_producer() {
   var consumers = all_consumers()
   for edit consumer in consumers { consumer.send("pop\n") }
   expect_waiting(consumers.size)
-  fill(1)
+  submit_records(1)
 }
 
 // Each consumer has completions on their way to it when it sends its backlog.
@@ -55,7 +55,7 @@ fn backlogs_lose_no_completions() {
   count = 3000
   var consumers = List<Client>(), operator = Client()
   for _ in 0..40 {
-    fill(count)
+    submit_records(count)
     var consumer = Client()
     consumer.send("pop\n".repeat(count))
     while not operator.ask("status").starts_with("used=0 ") { _ = tasks.sleep(1ms) }
@@ -109,7 +109,7 @@ fn submit_many(edit producer: Client, count: Int) -> Int {
 }
 
 // Leaves as README.md says to, and returns how many completions arrived.
-fn leave(consumer: Client) -> Int {
+fn completions_on_leaving(consumer: Client) -> Int {
   Net.shutdown(consumer.socket)
   var rest = List<u8>()
   while consumer.socket.next() is some(piece) { rest.extend(piece) }
@@ -128,7 +128,7 @@ fn full_server_loses_nothing(habit: Habit) {
   var newcomer = Client()
   accepted += submit_many(edit newcomer, 1000)
 
-  received = tasks.map(consumers, consumer => leave(consumer)).sum()
+  received = tasks.map(consumers, consumer => completions_on_leaving(consumer)).sum()
   used_in_ring = "used={16 * (accepted - received)} "
   check(newcomer.ask("status").starts_with(used_in_ring), "every completion is somewhere")
 }

@@ -3,7 +3,7 @@
 import exec
 import net
 import tasks
-import ./harness { Client, await_port, check, start_server }
+import ./harness { Client, await_port, await_status, check, short, start_server }
 
 type Role = newcomer | producer | consumer
 
@@ -42,33 +42,23 @@ fn keep_sending(socket: net.ConnId, habit: Habit) {
 fn take_role(edit client: Client, port: net.Port, role: Role, is_far_behind: Bool) -> List<Text> {
   // If it's far behind, they're more than its own system holds.
   count = if not is_far_behind { 1 } else if role is :producer { 60_000 } else { 4000 }
-  submits = List.filled_by(count, id => "submit {id.hex(32)}\n").join("")
+  submits = List.filled_by(count, id => "submit {short(id)}\n").join("")
   match role {
     :newcomer => []
     :producer => {
       client.send(submits)
-      await_used(port, 16 * count)
+      await_status("used", port, used => used == 16 * count)
       List.filled(count, "ok")
     }
     :consumer => {
       var producer = Client(port)
       producer.send(submits)
-      await_used(port, 16 * count)
+      await_status("used", port, used => used == 16 * count)
       client.send("pop\n".repeat(count))
-      await_used(port, 0)
-      List.filled_by(count, id => "completion {id.hex(32)}")
+      await_status("used", port, used => used == 0)
+      List.filled_by(count, id => "completion {short(id)}")
     }
   }
-}
-
-fn await_used(port: net.Port, bytes: Int) {
-  var operator = Client(port)
-  for _ in 0..1000 {
-    if operator.ask("status").starts_with("used={bytes} ") { return }
-    _ = tasks.sleep(10ms)
-  }
-
-  panic("failed: the ring holds {bytes} bytes")
 }
 
 // Each one's status is only sent once its pop has been given a place, or refused one.

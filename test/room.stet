@@ -2,50 +2,21 @@
 import exec
 import net
 import tasks
-import ./harness { Client, check, expect_blocked, with_server }
-
-fn short(id: Int) -> Text { id.hex(32) }
-
-fn long(id: Int) -> Text { id.hex(64) }
-
-// Puts the short records from 1 to `count` into the ring, and leaves.
-fn fill(count: Int) {
-  var producer = Client()
-  for id in 1..=count {
-    check(producer.ask("put {short(id)}") == "ok", "there's room")
-  }
-
-  Net.shutdown(producer.socket)
-  check(producer.socket.next() is none, "the connection ends")
-}
-
-// Returns a new producer, once it's in line at `position`, counting from 1.
-fn blocked_by(record: Str, position: Int) -> Client {
-  var producer = Client()
-  producer.send("put {record}\n")
-  expect_blocked(position)
-  producer
-}
-
-// Sends puts until the systems' buffers are full.
-fn send_far_ahead(producer: Client) {
-  puts = "put {short(0)}\n".repeat(200_000)
-  check(
-    tasks.limit_waits(300ms, () => Net.write(producer.socket, puts)) is :timed_out,
-    "it's slowed",
-  )
+import ./harness {
+  Client, blocked_by, check, expect_blocked, long, put_shorts, send_signal, short, with_server,
+  with_small_server,
 }
 
 // What a waiting producer does before its connection is reset.
 type Prelude = nothing | shut_down | send_far_ahead
 
 fn reset_producer_leaves_the_line(prelude: Prelude) {
-  fill(3)
+  put_shorts(3)
   var a = blocked_by(long(4), 1), b = blocked_by(short(5), 2), c = blocked_by(short(6), 3)
   match prelude {
     :nothing => {}
     :shut_down => Net.shutdown(a.socket)
-    :send_far_ahead => send_far_ahead(a)
+    :send_far_ahead => a.put_far_ahead()
   }
 
   _ = tasks.sleep(300ms)
@@ -66,17 +37,17 @@ fn reset_producer_leaves_the_line(prelude: Prelude) {
 
 // When the first in line goes, there's room for the second.
 fn stop_accepts_no_waiting_record(server: exec.Child) {
-  fill(3)
+  put_shorts(3)
   var a = blocked_by(long(4), 1), b = blocked_by(short(5), 2)
-  send_far_ahead(b)
+  b.put_far_ahead()
 
-  check(Exec.signal(server, :term, false) is :done, "the signal is sent")
+  send_signal(server, :term)
   check(a.receive() == "bye stopping", "the first in line is told")
   check(b.receive() == "bye stopping", "so is one that has sent far ahead")
 }
 
 fn time_never_runs_out_early() {
-  fill(4)
+  put_shorts(4)
   var producer = Client()
   for ms in 1..=30 {
     began = Clock.monotonic()
@@ -87,9 +58,8 @@ fn time_never_runs_out_early() {
 
 // ## Many producers
 
-// The server allows 103 connections.
 fn waiting_producers_leave_room_for_a_consumer_and_an_operator() {
-  fill(4)
+  put_shorts(4)
   var producers = List.filled_by(77, ahead => blocked_by(short(5 + ahead), ahead + 1))
   var last = Client(), consumer = Client()
   check(last.ask("put {short(82)}") == "bye busy", "the last producer is refused")
@@ -154,11 +124,7 @@ fn streams_keep_their_order(producers: Size, count: Size, line_size: Size) {
 
 fn main() {
   with_server(64, _ => time_never_runs_out_early())
-  with_server(
-    64,
-    memory: 64 << 20,
-    _ => waiting_producers_leave_room_for_a_consumer_and_an_operator(),
-  )
+  with_small_server(64, () => waiting_producers_leave_room_for_a_consumer_and_an_operator())
   with_server(1024, _ => streams_keep_their_order(3, 40_000, line_size: 0))
 
   // These are all the producers that it allows, and they send more than twice its memory.

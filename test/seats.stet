@@ -2,31 +2,14 @@
 import exec
 import net
 import tasks
-import ./harness { Client, check, expect_waiting, with_server }
-
-// This allows 103 connections, and its ring holds 64 short records.
-fn with_small_server<E>(work: fn() fails E) { with_server(1024, memory: 64 << 20, _ => work()) }
-
-fn short(id: Int) -> Text { id.hex(32) }
-
-fn leave(client: Client) {
-  Net.shutdown(client.socket)
-  check(client.socket.next() is none, "the connection ends")
-}
+import ./harness { Client, ask_once, check, expect_waiting, short, with_server, with_small_server }
 
 // Sends a new client's first request. The client is added to `clients`, unless it's refused.
 fn arrive(edit clients: List<Client>, request: Str, expected: Str) {
   var client = Client()
   reply = client.ask(request)
   check(reply == expected, "{request} gets {expected}, and not {reply}")
-  if reply == "bye busy" { leave(client) } else { clients.push(client) }
-}
-
-fn ask_status() -> Text {
-  var operator = Client()
-  reply = operator.ask("status")
-  leave(operator)
-  reply
+  if reply == "bye busy" { client.leave() } else { clients.push(client) }
 }
 
 fn producers_leave_room_for_consumers_and_an_operator() {
@@ -37,7 +20,8 @@ fn producers_leave_room_for_consumers_and_an_operator() {
   }
 
   check(
-    ask_status() == "used=1024 capacity=1024 head=0 tail=0 waiting=0 oldest={short(1)} blocked=0",
+    ask_once("status")
+      == "used=1024 capacity=1024 head=0 tail=0 waiting=0 oldest={short(1)} blocked=0",
     "an operator gets in beside the producers",
   )
 
@@ -45,11 +29,12 @@ fn producers_leave_room_for_consumers_and_an_operator() {
   arrive(edit consumers, "pop", "bye busy")
   arrive(edit producers, "submit {short(121)}", "bye busy")
   check(
-    ask_status() == "used=624 capacity=1024 head=400 tail=0 waiting=0 oldest={short(26)} blocked=0",
+    ask_once("status")
+      == "used=624 capacity=1024 head=400 tail=0 waiting=0 oldest={short(26)} blocked=0",
     "an operator gets the last connection, and the refused clients changed nothing",
   )
 
-  leave(producers.remove(0))
+  producers.remove(0).leave()
   arrive(edit producers, "submit {short(122)}", "ok")
 }
 
@@ -73,7 +58,7 @@ fn producer_that_pops_frees_its_place() {
     check(consumers[id - 1].receive() == "completion {short(id)}", "it's served")
   }
 
-  status = ask_status()
+  status = ask_once("status")
   check(status.starts_with("used=0 ") and status.contains(" waiting=52 "), "25 were served")
 }
 
@@ -96,7 +81,7 @@ fn producers_leave_room_when_descriptors_are_short() {
 
   for id in 0..175 { arrive(edit consumers, "pop", "completion {short(id)}") }
   arrive(edit consumers, "pop", "bye busy")
-  check(ask_status().starts_with("used={16 * (528 - 175)} "), "an operator gets in")
+  check(ask_once("status").starts_with("used={16 * (528 - 175)} "), "an operator gets in")
 }
 
 // Clients that don't read never see their goodbye, and go on sending.
@@ -108,7 +93,7 @@ fn refused_clients_hold_no_connections(request: Str, other_request: Str, expecte
     _ = tasks.sleep(2ms)
   }
 
-  check(ask_status().starts_with("used="), "an operator gets in")
+  check(ask_once("status").starts_with("used="), "an operator gets in")
   arrive(edit clients, other_request, expected)
 }
 

@@ -1,7 +1,7 @@
 // Checks on real sockets that consumers can ask for one size, however far ahead.
 import net
 import tasks
-import ./harness { Client, check, expect_waiting, record, with_server }
+import ./harness { Client, check, expect_waiting, long, record, with_server }
 
 fn pop_for(record: Str) -> Str {
   if record.size == 32 { "pop short\n" } else { "pop long\n" }
@@ -19,8 +19,7 @@ fn exchange(requests: Str, expected: Str) {
   )
 
   check(replies == expected, "every request gets its reply, in order")
-  Net.shutdown(socket)
-  check(client.socket.next() is none, "nothing else is sent")
+  client.leave()
 }
 
 // Sends a pop of the right size for each of the records.
@@ -78,7 +77,7 @@ fn changes_of_form_are_limited(limit: Size) {
 }
 
 fn main() {
-  longs = List.filled_by(200_000, index => (index + 1).hex(64))
+  longs = List.filled_by(200_000, index => long(index + 1))
   with_server(64, _ => pops_sent_far_ahead_are_answered(longs))
 
   mixed = List.filled_by(200_000, id => record(id))

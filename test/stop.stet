@@ -2,7 +2,7 @@
 import exec
 import net
 import tasks
-import ./harness { Client, await_port, check, start_server }
+import ./harness { Client, await_port, await_status, check, long, send_signal, short, start_server }
 
 const capacity = 1 << 20
 const long_size = 32
@@ -17,7 +17,7 @@ fn start_with(count: Int) -> Server {
 
   var producer = Client(port)
   for start in 0..count by 100 {
-    producer.send(List.filled_by(100, id => "submit {(start + id).hex(64)}\n").join(""))
+    producer.send(List.filled_by(100, id => "submit {long(start + id)}\n").join(""))
     for _ in 0..100 { check(producer.receive() == "ok", "there's room") }
   }
 
@@ -26,14 +26,7 @@ fn start_with(count: Int) -> Server {
 
 // Returns once the ring has no more than `count` completions left.
 fn await_ring_size(server: Server, count: Int) {
-  var operator = Client(server.port)
-  for _ in 0..1000 {
-    used = number_in([operator.ask("status").cut(' ').0], "used=", "") else panic("no status")
-    if used <= count * long_size { return }
-    _ = tasks.sleep(10ms)
-  }
-
-  panic("failed: the completions are popped")
+  await_status("used", server.port, used => used <= count * long_size)
 }
 
 // Returns the number in the one line that has it between `before` and `after`.
@@ -45,10 +38,6 @@ fn number_in(lines: [Str], before: Str, after: Str) -> Int? {
 
 // The completions that a server's log gives, or none where it has no such line.
 data Report { in_ring: Int?, on_their_way: Int? }
-
-fn send_sigterm(server: Server) {
-  check(Exec.signal(server.process, :term, false) is :done, "the signal is sent")
-}
 
 fn await_report(server: Server) -> Report {
   log = read_rest(Exec.stream(server.process, :error) else panic("no log"))
@@ -66,7 +55,7 @@ fn await_report(server: Server) -> Report {
 }
 
 fn stop(server: Server) -> Report {
-  send_sigterm(server)
+  send_signal(server.process, :term)
   await_report(server)
 }
 
@@ -146,23 +135,22 @@ fn only_consumers_with_missing_completions_are_counted() {
 
 fn sighup_changes_nothing() {
   server = start_with(0)
-  record = 1.hex(32)
   var operator = Client(server.port), consumer = Client(server.port)
-  check(operator.ask("submit {record}") == "ok", "a submit")
+  check(operator.ask("submit {short(1)}") == "ok", "a submit")
   consumer.send("pop long\n")
   for _ in 0..2 {
     _ = tasks.sleep(200ms)
-    check(Exec.signal(server.process, :hup, false) is :done, "the signal is sent")
+    send_signal(server.process, :hup)
   }
 
   _ = tasks.sleep(200ms)
   status = operator.ask("status") catch _ { panic("failed: the server goes on") }
   check(
-    status == "used=16 capacity={capacity} head=0 tail=16 waiting=1 oldest={record} blocked=0",
+    status == "used=16 capacity={capacity} head=0 tail=16 waiting=1 oldest={short(1)} blocked=0",
     "it keeps its ring and its clients",
   )
 
-  send_sigterm(server)
+  send_signal(server.process, :term)
   check(consumer.receive() == "bye stopping", "the consumer gets its goodbye")
   log = read_rest(Exec.stream(server.process, :error) else panic("no log"))
   check(log.contains("stopped with 16 bytes still in the ring"), "the loss is logged")
@@ -202,7 +190,7 @@ fn send_sequel(edit consumer: Client, sequel: Sequel) {
 
 // Reads no further than its last completion, and returns how many it got.
 fn read_completions(consumer: Client, count: Int) -> Int {
-  size = count * "completion {0.hex(64)}\n".size
+  size = count * "completion {long(0)}\n".size
   var bytes = List<u8>()
   while bytes.size < size {
     wanted = size - bytes.size
@@ -229,7 +217,7 @@ fn log_tells_the_truth(load: Load, sequel: Sequel, fate: Fate) {
   if fate is :reads_before { received = read_completions(consumer, load.pops) }
   if fate is :dies_before { Net.close(consumer.socket) }
 
-  send_sigterm(server)
+  send_signal(server.process, :term)
   await_stopping(edit operator)
   _ = tasks.sleep(200ms)
   if fate is :reads_during { received = read_completions(consumer, load.pops) }
