@@ -83,68 +83,6 @@ fn largest_backlog_is_answered() {
   check(consumer.receive() == "bye busy", "a larger one is refused")
 }
 
-fn waiting_consumers_leave_room_for_a_producer() {
-  // Add consumers until one is turned away. Each one's status shows how many are ahead of it.
-  var consumers = List<Client>()
-  loop {
-    var consumer = Client()
-    if not consumer.ask("status\npop").contains(" waiting={consumers.size} ") { break }
-    consumers.push(consumer)
-  }
-
-  check(consumers.size > 100, "most connections can be used for waiting")
-  check(consumers[consumers.size - 1].receive() == "bye busy", "the last consumer is refused")
-
-  var producer = Client()
-  check(producer.ask("submit {record(1)}") == "ok", "a producer still gets in")
-  check(consumers[0].receive() == "completion {record(1)}", "the first consumer is served")
-}
-
-// Consumers that aren't waiting count too, since one that stops reading is never disconnected.
-fn served_consumers_leave_room_for_a_producer() {
-  submit_records(4000)
-  var consumers = List<Client>()
-  loop {
-    var consumer = Client()
-    reply = consumer.ask("pop")
-    if reply == "bye busy" { break }
-    check(reply == "completion {record(consumers.size)}", "a consumer is served or refused")
-    consumers.push(consumer)
-  }
-
-  served = consumers.size
-  check(served > 100, "most connections can be used by consumers")
-  var producer = Client()
-  check(producer.ask("submit {record(1)}") == "ok", "a producer still gets in")
-
-  consumers[0].leave()
-  check(producer.ask("pop") == "completion {record(served)}", "another takes its place")
-
-  // This one dies while the server is waiting to deliver its completions.
-  consumers[1].send("pop\n".repeat(3000) + "nonsense\n")
-  _ = tasks.sleep(500ms)
-  Net.close(consumers[1].socket)
-  _ = tasks.sleep(2s)
-  var newcomer = Client()
-  check(newcomer.ask("pop").starts_with("completion "), "a dead consumer gives up its place")
-}
-
-// The consumer's system takes only some of these completions until it reads, so the rest are still
-// at the server when that has finished with the connection.
-fn goodbye_discards_no_completions() {
-  count = 3000
-  submit_records(count)
-  var consumer = Client()
-  consumer.send("pop\n".repeat(count) + "nonsense\n")
-  _ = tasks.sleep(4s)  // This is longer than the listener keeps a finished connection.
-  consumer.send("pop\n")
-  for id in 0..count {
-    check(consumer.receive() == "completion {record(id)}", "nothing was lost")
-  }
-
-  check(consumer.receive() == "bye bad-request", "the goodbye comes last")
-}
-
 // A pool of consumers starts up, and its connections are all there before the server takes any.
 fn burst_of_new_consumers_keeps_its_order(server: exec.Child, has_to_wait: Bool) {
   count = 100
@@ -183,13 +121,8 @@ fn main() {
 
   with_server(1 << 20, _ => consumer_leaves_with_many_pops_unanswered())
   with_server(64, _ => largest_backlog_is_answered())
-  with_server(1 << 20, _ => goodbye_discards_no_completions())
 
   for has_to_wait in [true, false] {
     with_server(1 << 20, server => burst_of_new_consumers_keeps_its_order(server, has_to_wait))
   }
-
-  few_files = exec.ResourceLimit { resource: :files, soft: 256, hard: 256 }
-  with_server(64, limits: [few_files], _ => waiting_consumers_leave_room_for_a_producer())
-  with_server(1 << 20, limits: [few_files], _ => served_consumers_leave_room_for_a_producer())
 }

@@ -120,6 +120,14 @@ pub fn ask_once(request: Str) -> Text {
   reply
 }
 
+// Sends a new client's first request. The client is added to `clients`, unless it's refused.
+pub fn arrive(edit clients: List<Client>, request: Str, expected: Str) {
+  var client = Client()
+  reply = client.ask(request)
+  check(reply == expected, "{request} gets {expected}, and not {reply}")
+  if reply == "bye busy" { client.leave() } else { clients.push(client) }
+}
+
 // Submits the records from 0 up to `count`.
 pub fn submit_records(count: Int) {
   var producer = Client()
@@ -152,6 +160,23 @@ pub fn blocked_by(record: Str, position: Int) -> Client {
   producer.send("put {record}\n")
   expect_blocked(position)
   producer
+}
+
+// Returns as many consumers as the server will have. Each has been served once.
+pub fn all_consumers() -> List<Client> {
+  var consumers = List<Client>(), producer = Client()
+  loop {
+    check(producer.ask("submit {record(0)}") == "ok", "a producer is served")
+    var consumer = Client()
+    reply = consumer.ask("pop")
+    if reply == "bye busy" { break }
+    check(reply == "completion {record(0)}", "a consumer is served or refused")
+    consumers.push(consumer)
+  }
+
+  check(consumers.size > 0, "there's room for a consumer")
+  check(consumers[0].ask("pop") == "completion {record(0)}", "the refused consumer took nothing")
+  consumers
 }
 
 // Sends puts behind a waiting one, until the systems' buffers are full.

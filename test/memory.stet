@@ -3,7 +3,8 @@ import exec
 import net
 import tasks
 import ./harness {
-  Client, check, expect_waiting, is_listening, record, start_server, submit_records, with_server,
+  Client, all_consumers, check, expect_waiting, is_listening, record, start_server, submit_records,
+  with_server,
 }
 
 // That many lines of this make 1 MiB, which is the most that may follow a waiting pop.
@@ -24,30 +25,6 @@ fn answered_requests_take_no_memory() {
     for _ in 0..largest_backlog { check(consumer.receive().starts_with("used=0 "), "a status") }
     consumers.push(consumer)
   }
-}
-
-// Returns as many consumers as the server will have. Each has been served once.
-fn all_consumers() -> List<Client> {
-  var consumers = List<Client>(), producer = Client()
-  loop {
-    check(producer.ask("submit {record(0)}") == "ok", "a producer is served")
-    var consumer = Client()
-    reply = consumer.ask("pop")
-    if reply == "bye busy" { break }
-    check(reply == "completion {record(0)}", "a consumer is served or refused")
-    consumers.push(consumer)
-  }
-
-  check(consumers.size > 0, "there's room for a consumer")
-  check(consumers[0].ask("pop") == "completion {record(0)}", "the refused consumer took nothing")
-  consumers
-}
-
-fn consumers_leave_room_for_a_producer() {
-  var consumers = all_consumers()
-  for edit consumer in consumers { consumer.send("pop\n") }
-  expect_waiting(consumers.size)
-  submit_records(1)
 }
 
 // Each consumer has completions on their way to it when it sends its backlog.
@@ -135,7 +112,6 @@ fn full_server_loses_nothing(habit: Habit) {
 
 fn main() {
   with_server(64, memory: 96 << 20, _ => answered_requests_take_no_memory())
-  with_server(32 << 20, memory: 48 << 20, _ => consumers_leave_room_for_a_producer())
   with_server(1 << 20, memory: 48 << 20, _ => backlogs_lose_no_completions())
   for capacity in [44 << 20, 1 << 30] {
     ring_that_leaves_no_room_is_a_bad_option(capacity, 48 << 20)

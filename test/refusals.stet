@@ -1,9 +1,14 @@
-// Checks on real sockets every way that a client can be refused. Whatever it sends afterwards, it
-// gets all of its replies and its goodbye, and a second later the server has let its connection go.
+// Checks what becomes of a client that's refused. Whatever it sends afterwards, it gets all of its
+// replies and its goodbye, and a second later the server has let its connection go.
 import exec
 import net
 import tasks
-import ./harness { Client, await_port, await_status, check, short, start_server }
+import ./harness {
+  Client, arrive, ask_once, await_port, await_status, check, expect_waiting, record, short,
+  start_server, submit_records, with_server, with_small_server,
+}
+
+// ## Every kind of client, refused in every way
 
 type Role = newcomer | producer | consumer
 
@@ -105,6 +110,102 @@ fn refused_client_loses_nothing_and_is_let_go(role: Role, offense: Offense, habi
   check(exec.stop(server, :term, 10s) is :exited(0), "the server stops cleanly")
 }
 
+// ## The goodbye comes last
+
+fn refused_client_that_sent_ahead_gets_its_goodbye() {
+  var producers = List<Client>()
+  for id in 0..77 {
+    arrive(edit producers, "submit {short(id)}", if id < 64 { "ok" } else { "full" })
+  }
+
+  var client = Client()
+  client.send("status\n" + "submit {short(77)}\n".repeat(500))
+  check(client.receive().starts_with("used=1024 "), "its earlier request is answered")
+  check(client.receive() == "bye busy", "the goodbye comes last")
+  check(client.socket.next() is none, "the connection ends without a reset")
+}
+
+// The consumer's system takes only some of these completions until it reads, so the rest are still
+// at the server when that has finished with the connection.
+fn goodbye_discards_no_completions() {
+  count = 3000
+  submit_records(count)
+  var consumer = Client()
+  consumer.send("pop\n".repeat(count) + "nonsense\n")
+  _ = tasks.sleep(4s)  // This is longer than the listener keeps a finished connection.
+  consumer.send("pop\n")
+  for id in 0..count {
+    check(consumer.receive() == "completion {record(id)}", "nothing was lost")
+  }
+
+  check(consumer.receive() == "bye bad-request", "the goodbye comes last")
+}
+
+// ## Refused crowds keep nobody out
+
+// Clients that don't read never see their goodbye, and go on sending.
+fn refused_clients_hold_no_connections(request: Str, other_request: Str, expected: Str) {
+  var clients = List<Client>()
+  for _ in 0..150 {
+    clients.push(Client())
+    for client in clients { _ = Net.write(client.socket, "{request}\n") }
+    _ = tasks.sleep(2ms)
+  }
+
+  check(ask_once("status").starts_with("used="), "an operator gets in")
+  arrive(edit clients, other_request, expected)
+}
+
+fn waiting_consumers(count: Size) -> List<Client> {
+  var consumers = List<Client>()
+  for ahead in 0..count {
+    var consumer = Client()
+    consumer.send("pop\n")
+    expect_waiting(ahead + 1)
+    consumers.push(consumer)
+  }
+
+  consumers
+}
+
+fn pop_again(clients: [Client]) {
+  for client in clients { _ = Net.write_some(client.socket, "pop\n") }
+}
+
+// Sixty clients each send their `requests`, get `bye busy` and go on sending.
+fn refused_crowd_keeps_nobody_out(consumer_count: Size, requests: fn(Int) -> Text) {
+  var consumers = waiting_consumers(consumer_count)
+  var crowd = List<Client>(), accepted = List<Text>()
+  for id in 1..=60 {
+    var client = Client()
+    _ = Net.write(client.socket, requests(id))
+    var reply = client.receive()
+    if reply == "ok" {
+      accepted.push(short(id))
+      reply = client.receive()
+    }
+
+    check(reply == "bye busy", "each of the crowd is refused")
+    crowd.push(client)
+    pop_again(crowd)
+  }
+
+  for _ in 0..20 {
+    _ = tasks.sleep(50ms)
+    pop_again(crowd)
+  }
+
+  check(ask_once("status").starts_with("used=0 "), "an operator gets in a second later")
+  check(ask_once("submit {short(61)}") == "ok", "so does a producer")
+  accepted.push(short(61))
+
+  for at, record in accepted {
+    check(consumers[at].receive() == "completion {record}", "each record goes to one consumer")
+  }
+
+  expect_waiting(consumer_count - accepted.size)
+}
+
 fn main() {
   cases = Habit.all.flat_map(habit => Role.all.flat_map(role => {
     Offense.all.map(offense => (role, offense, habit))
@@ -113,4 +214,18 @@ fn main() {
   _ = tasks.map(cases, max_tasks: 12, ((role, offense, habit)) => {
     refused_client_loses_nothing_and_is_let_go(role, offense, habit)
   })
+
+  with_small_server(() => refused_client_that_sent_ahead_gets_its_goodbye())
+  with_server(1 << 20, _ => goodbye_discards_no_completions())
+
+  submit = "submit {short(1)}"
+  with_small_server(() => {
+    refused_clients_hold_no_connections(submit, "pop", "completion {short(1)}")
+  })
+
+  with_small_server(() => refused_clients_hold_no_connections("pop", submit, "ok"))
+
+  mixed_pops = "pop long\npop short\n".repeat(10_000)
+  with_small_server(() => refused_crowd_keeps_nobody_out(77, id => "submit {short(id)}\npop\n"))
+  with_small_server(() => refused_crowd_keeps_nobody_out(76, _ => mixed_pops))
 }

@@ -4,7 +4,6 @@ import net
 import tasks
 import ./harness {
   Client, blocked_by, check, expect_blocked, long, put_shorts, send_signal, short, with_server,
-  with_small_server,
 }
 
 // What a waiting producer does before its connection is reset.
@@ -58,20 +57,6 @@ fn time_never_runs_out_early() {
 
 // ## Many producers
 
-fn waiting_producers_leave_room_for_a_consumer_and_an_operator() {
-  put_shorts(4)
-  var producers = List.filled_by(77, ahead => blocked_by(short(5 + ahead), ahead + 1))
-  var last = Client(), consumer = Client()
-  check(last.ask("put {short(82)}") == "bye busy", "the last producer is refused")
-  expect_blocked(77)
-
-  for id in 1..=81 {
-    check(consumer.ask("pop") == "completion {short(id)}", "the order is kept")
-  }
-
-  for edit producer in producers { check(producer.receive() == "ok", "each is accepted") }
-}
-
 // Each producer's records are numbered from `producer * count`. Every third sends long ones.
 fn streamed_record(id: Int, count: Int) -> Text {
   if id / count % 3 == 2 { long(id) } else { short(id) }
@@ -124,7 +109,6 @@ fn streams_keep_their_order(producers: Size, count: Size, line_size: Size) {
 
 fn main() {
   with_server(64, _ => time_never_runs_out_early())
-  with_small_server(64, () => waiting_producers_leave_room_for_a_consumer_and_an_operator())
   with_server(1024, _ => streams_keep_their_order(3, 40_000, line_size: 0))
 
   // These are all the producers that it allows, and they send more than twice its memory.

@@ -1,16 +1,31 @@
-// Checks how the built server shares its connections among producers, consumers and an operator.
+// Checks how the connections are shared among producers, consumers of each size and an operator.
 import exec
 import net
 import tasks
-import ./harness { Client, ask_once, check, expect_waiting, short, with_server, with_small_server }
-
-// Sends a new client's first request. The client is added to `clients`, unless it's refused.
-fn arrive(edit clients: List<Client>, request: Str, expected: Str) {
-  var client = Client()
-  reply = client.ask(request)
-  check(reply == expected, "{request} gets {expected}, and not {reply}")
-  if reply == "bye busy" { client.leave() } else { clients.push(client) }
+import ./harness {
+  Client, all_consumers, arrive, ask_once, blocked_by, check, expect_blocked, expect_waiting, long,
+  put_shorts, record, short, submit_records, with_server, with_small_server,
 }
+
+// Clients come one at a time and send `request`, until one gets `bye busy`. Returns the others,
+// which are waiting, and which the status counts in `field`.
+fn waiting_crowd(request: Str, field: Str) -> List<Client> {
+  var crowd = List<Client>()
+  loop {
+    var client = Client()
+    client.send("{request}\n")
+    while not ask_once("status").words().has("{field}={crowd.size + 1}") {
+      if Net.peek(client.socket) is not :quiet {
+        check(client.receive() == "bye busy", "one that doesn't wait is refused")
+        return crowd
+      }
+    }
+
+    crowd.push(client)
+  }
+}
+
+// ## Many producers
 
 fn producers_leave_room_for_consumers_and_an_operator() {
   var producers = List<Client>(), consumers = List<Client>()
@@ -37,6 +52,102 @@ fn producers_leave_room_for_consumers_and_an_operator() {
   producers.remove(0).leave()
   arrive(edit producers, "submit {short(122)}", "ok")
 }
+
+fn waiting_producers_leave_room_for_a_consumer_and_an_operator() {
+  put_shorts(4)
+  var producers = List.filled_by(77, ahead => blocked_by(short(5 + ahead), ahead + 1))
+  var last = Client(), consumer = Client()
+  check(last.ask("put {short(82)}") == "bye busy", "the last producer is refused")
+  expect_blocked(77)
+
+  for id in 1..=81 {
+    check(consumer.ask("pop") == "completion {short(id)}", "the order is kept")
+  }
+
+  for edit producer in producers { check(producer.receive() == "ok", "each is accepted") }
+}
+
+fn producers_leave_room_when_descriptors_are_short() {
+  var producers = List<Client>(), consumers = List<Client>()
+  for id in 0..528 { arrive(edit producers, "submit {short(id)}", "ok") }
+  arrive(edit producers, "submit {short(528)}", "bye busy")
+
+  for id in 0..175 { arrive(edit consumers, "pop", "completion {short(id)}") }
+  arrive(edit consumers, "pop", "bye busy")
+  check(ask_once("status").starts_with("used={16 * (528 - 175)} "), "an operator gets in")
+}
+
+// ## Many consumers
+
+fn shares_are_whole_if_nobody_asks_for_a_size() {
+  consumers = waiting_crowd("pop", "waiting")
+  check(consumers.size == 77, "77 consumers wait")
+
+  var producers = List<Client>()
+  for id in 1..=26 {
+    var producer = Client()
+    expected = if id <= 25 { "ok" } else { "bye busy" }
+    check(producer.ask("submit {short(id)}") == expected, "producer {id} gets {expected}")
+    producers.push(producer)
+  }
+
+  check(ask_once("status").starts_with("used="), "an operator gets in")
+}
+
+fn waiting_consumers_leave_room_for_a_producer() {
+  // Add consumers until one is turned away. Each one's status shows how many are ahead of it.
+  var consumers = List<Client>()
+  loop {
+    var consumer = Client()
+    if not consumer.ask("status\npop").contains(" waiting={consumers.size} ") { break }
+    consumers.push(consumer)
+  }
+
+  check(consumers.size > 100, "most connections can be used for waiting")
+  check(consumers[consumers.size - 1].receive() == "bye busy", "the last consumer is refused")
+
+  var producer = Client()
+  check(producer.ask("submit {record(1)}") == "ok", "a producer still gets in")
+  check(consumers[0].receive() == "completion {record(1)}", "the first consumer is served")
+}
+
+// Consumers that aren't waiting count too, since one that stops reading is never disconnected.
+fn served_consumers_leave_room_for_a_producer() {
+  submit_records(4000)
+  var consumers = List<Client>()
+  loop {
+    var consumer = Client()
+    reply = consumer.ask("pop")
+    if reply == "bye busy" { break }
+    check(reply == "completion {record(consumers.size)}", "a consumer is served or refused")
+    consumers.push(consumer)
+  }
+
+  served = consumers.size
+  check(served > 100, "most connections can be used by consumers")
+  var producer = Client()
+  check(producer.ask("submit {record(1)}") == "ok", "a producer still gets in")
+
+  consumers[0].leave()
+  check(producer.ask("pop") == "completion {record(served)}", "another takes its place")
+
+  // This one dies while the server is waiting to deliver its completions.
+  consumers[1].send("pop\n".repeat(3000) + "nonsense\n")
+  _ = tasks.sleep(500ms)
+  Net.close(consumers[1].socket)
+  _ = tasks.sleep(2s)
+  var newcomer = Client()
+  check(newcomer.ask("pop").starts_with("completion "), "a dead consumer gives up its place")
+}
+
+fn consumers_leave_room_when_memory_is_short() {
+  var consumers = all_consumers()
+  for edit consumer in consumers { consumer.send("pop\n") }
+  expect_waiting(consumers.size)
+  submit_records(1)
+}
+
+// ## Clients that both submit and pop
 
 fn producer_that_pops_frees_its_place() {
   var consumers = List<Client>(), producers = List<Client>()
@@ -74,54 +185,80 @@ fn consumer_that_submits_takes_no_producers_place() {
   check(consumer.ask("submit {short(78)}") == "full", "a consumer may still submit")
 }
 
-fn producers_leave_room_when_descriptors_are_short() {
-  var producers = List<Client>(), consumers = List<Client>()
-  for id in 0..528 { arrive(edit producers, "submit {short(id)}", "ok") }
-  arrive(edit producers, "submit {short(528)}", "bye busy")
+// ## Workers for one size
 
-  for id in 0..175 { arrive(edit consumers, "pop", "completion {short(id)}") }
-  arrive(edit consumers, "pop", "bye busy")
-  check(ask_once("status").starts_with("used={16 * (528 - 175)} "), "an operator gets in")
-}
+// When a crowd of producers comes, if it does.
+type Producers = absent | before_the_workers | after_the_workers
 
-// Clients that don't read never see their goodbye, and go on sending.
-fn refused_clients_hold_no_connections(request: Str, other_request: Str, expected: Str) {
-  var clients = List<Client>()
-  for _ in 0..150 {
-    clients.push(Client())
-    for client in clients { _ = Net.write(client.socket, "{request}\n") }
-    _ = tasks.sleep(2ms)
+fn waiting_producers() -> List<Client> { waiting_crowd("put {short(4)}", "blocked") }
+
+// The crowd's request can't take the first of `records`, and gets the next `served` of them.
+fn worker_for_the_other_size_gets_in(
+  records: [Text],
+  crowd_request: Str,
+  request: Str,
+  served: Int,
+  arrival: Producers,
+) {
+  for record in records { check(ask_once("submit {record}") == "ok", "there's room") }
+
+  var producers = if arrival is :before_the_workers { waiting_producers() } else { [] }
+  var crowd = waiting_crowd(crowd_request, "waiting")
+  if arrival is :after_the_workers { producers = waiting_producers() }
+  check(crowd.size >= if arrival is :before_the_workers { 20 } else { 72 }, "most workers wait")
+  check(arrival is :absent or crowd.size + producers.size >= 97, "most producers wait")
+
+  var worker = Client()
+  check(worker.ask(request) == "completion {records[0]}", "a new {request} is served")
+  for at in 0..served {
+    check(crowd[at].receive() == "completion {records[at + 1]}", "the ring moves again")
   }
 
-  check(ask_once("status").starts_with("used="), "an operator gets in")
-  arrive(edit clients, other_request, expected)
+  check(ask_once("status").starts_with("used="), "an operator gets in beside them all")
 }
 
-fn refused_client_that_sent_ahead_gets_its_goodbye() {
-  var producers = List<Client>()
-  for id in 0..77 {
-    arrive(edit producers, "submit {short(id)}", if id < 64 { "ok" } else { "full" })
+fn worker_that_joins_the_crowd_frees_the_last_place_at_once() {
+  for id in 1..=2 {
+    check(ask_once("submit {short(id)}") == "ok", "there's room")
   }
 
-  var client = Client()
-  client.send("status\n" + "submit {short(77)}\n".repeat(500))
-  check(client.receive().starts_with("used=1024 "), "its earlier request is answered")
-  check(client.receive() == "bye busy", "the goodbye comes last")
-  check(client.socket.next() is none, "the connection ends without a reset")
+  crowd = waiting_crowd("pop long", "waiting")
+
+  var worker = Client(), next = Client()
+  check(worker.ask("pop") == "completion {short(1)}", "a plain pop gets the last place")
+  check(worker.ask("pop long") == "bye busy", "it can't keep that place for the crowd's size")
+  check(next.ask("pop short") == "completion {short(2)}", "the next worker gets in")
+  expect_waiting(crowd.size)
 }
 
 fn main() {
   with_small_server(() => producers_leave_room_for_consumers_and_an_operator())
+  with_small_server(64, () => waiting_producers_leave_room_for_a_consumer_and_an_operator())
+  files = exec.ResourceLimit { resource: :files, soft: 1024, hard: 1024 }  // for 704 connections
+  with_server(1 << 20, limits: [files], _ => producers_leave_room_when_descriptors_are_short())
+
+  with_small_server(() => shares_are_whole_if_nobody_asks_for_a_size())
+  few_files = exec.ResourceLimit { resource: :files, soft: 256, hard: 256 }
+  with_server(64, limits: [few_files], _ => waiting_consumers_leave_room_for_a_producer())
+  with_server(1 << 20, limits: [few_files], _ => served_consumers_leave_room_for_a_producer())
+  with_server(32 << 20, memory: 48 << 20, _ => consumers_leave_room_when_memory_is_short())
+
   with_small_server(() => producer_that_pops_frees_its_place())
   with_small_server(() => consumer_that_submits_takes_no_producers_place())
 
-  submit = "submit {short(1)}"
-  with_small_server(
-    () => refused_clients_hold_no_connections(submit, "pop", "completion {short(1)}")
-  )
-  with_small_server(() => refused_clients_hold_no_connections("pop", submit, "ok"))
-  with_small_server(() => refused_client_that_sent_ahead_gets_its_goodbye())
+  short_first: List<Text> = [short(1), long(2), short(3)]
+  long_first: List<Text> = [long(1), short(2), short(3)]
+  for arrival in Producers.all {
+    for request in ["pop short", "pop"] {
+      with_small_server(64, () => {
+        worker_for_the_other_size_gets_in(short_first, "pop long", request, 1, arrival)
+      })
+    }
 
-  files = exec.ResourceLimit { resource: :files, soft: 1024, hard: 1024 }  // for 704 connections
-  with_server(1 << 20, limits: [files], _ => producers_leave_room_when_descriptors_are_short())
+    with_small_server(64, () => {
+      worker_for_the_other_size_gets_in(long_first, "pop short", "pop long", 2, arrival)
+    })
+  }
+
+  with_small_server(64, () => worker_that_joins_the_crowd_frees_the_last_place_at_once())
 }
