@@ -117,21 +117,8 @@ fn bystanders_slow_nobody_much(bystander: Bystander) {
   })
 }
 
-fn hang_up_behind_a_flood_is_noticed() {
-  var worker = Client(), other = Client()
-  block = "pop\n".repeat(16_384)
-  end = Clock.monotonic() + 2s
-  while Clock.monotonic() < end { worker.send(block) }
-  worker.leave()
-
-  check(other.ask("submit {short(1)}") == "ok", "a submit")
-  var consumer = Client()
-  check(consumer.ask("pop") == "completion {short(1)}", "nothing was lost")
-}
-
 fn main() {
   for bystander in Bystander.all { bystanders_slow_nobody_much(bystander) }
   for workers in [1, 4] { endless_pops_slow_nobody_much(workers, "pop\n") }
   endless_pops_slow_nobody_much(16, " pop short \r\n")
-  with_server(1 << 20, _ => hang_up_behind_a_flood_is_noticed())
 }

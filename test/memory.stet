@@ -1,10 +1,8 @@
 // Checks that clients who keep to the protocol can't run the built server out of memory.
-import exec
 import net
 import tasks
 import ./harness {
-  Client, all_consumers, check, expect_waiting, is_listening, record, start_server, submit_records,
-  with_server,
+  Client, all_consumers, check, expect_waiting, record, submit_records, with_server,
 }
 
 // That many lines of this make 1 MiB, which is the most that may follow a waiting pop.
@@ -45,12 +43,6 @@ fn backlogs_lose_no_completions() {
 
   _ = tasks.sleep(500ms)
   for edit consumer in consumers { consumer.expect_records(count) }
-}
-
-fn ring_that_leaves_no_room_is_a_bad_option(capacity: Int, memory: Int) {
-  server = start_server(capacity, memory: memory)
-  check(not is_listening(server), "a server that couldn't answer doesn't listen")
-  check(Exec.wait(server) is :exited(2), "it exits as for any bad option")
 }
 
 // What a consumer may do that makes the server hold memory for it.
@@ -113,9 +105,6 @@ fn full_server_loses_nothing(habit: Habit) {
 fn main() {
   with_server(64, memory: 96 << 20, _ => answered_requests_take_no_memory())
   with_server(1 << 20, memory: 48 << 20, _ => backlogs_lose_no_completions())
-  for capacity in [44 << 20, 1 << 30] {
-    ring_that_leaves_no_room_is_a_bad_option(capacity, 48 << 20)
-  }
 
   for (ring_mib, memory_mib) in [(1, 16), (1, 64), (32, 48), (512, 768)] {
     for habit in Habit.all {

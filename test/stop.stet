@@ -1,8 +1,11 @@
-// Checks on real sockets that the log of a stop covers every completion that may have been lost.
+// Checks what signals do, and that the log of a stop covers every completion that may be lost.
 import exec
 import net
 import tasks
-import ./harness { Client, await_port, await_status, check, long, send_signal, short, start_server }
+import ./harness {
+  Client, await_port, await_status, blocked_by, check, long, put_shorts, send_signal, short,
+  start_server, with_server,
+}
 
 const capacity = 1 << 20
 const long_size = 32
@@ -156,6 +159,17 @@ fn sighup_changes_nothing() {
   check(log.contains("stopped with 16 bytes still in the ring"), "the loss is logged")
 }
 
+// When the first in line goes, there's room for the second.
+fn stop_accepts_no_waiting_record(server: exec.Child) {
+  put_shorts(3)
+  var a = blocked_by(long(4), 1), b = blocked_by(short(5), 2)
+  b.put_far_ahead()
+
+  send_signal(server, :term)
+  check(a.receive() == "bye stopping", "the first in line is told")
+  check(b.receive() == "bye stopping", "so is one that has sent far ahead")
+}
+
 // ## Every state that a stop can find a consumer in
 
 // Its completions fit in its own system's buffer, in the two systems' buffers, or in neither.
@@ -239,6 +253,7 @@ fn log_tells_the_truth(load: Load, sequel: Sequel, fate: Fate) {
 
 fn main() {
   sighup_changes_nothing()
+  with_server(64, server => stop_accepts_no_waiting_record(server))
 
   states = Load.all.flat_map(load => Sequel.all.flat_map(sequel => {
     Fate.all.map(fate => (load, sequel, fate))

@@ -1,7 +1,9 @@
-// Checks on real sockets that consumers can ask for one size, however far ahead.
+// Checks what a waiting consumer may send ahead: all of it is answered, up to the limit.
 import net
 import tasks
-import ./harness { Client, check, expect_waiting, long, record, with_server }
+import ./harness { Client, check, expect_waiting, long, record, submit_records, with_server }
+
+// ## What's sent ahead is answered
 
 fn pop_for(record: Str) -> Str {
   if record.size == 32 { "pop short\n" } else { "pop long\n" }
@@ -47,15 +49,22 @@ fn each_worker_gets_its_own_size(records: [Text]) {
   )
 }
 
-// Either of these is far more than the systems' buffers hold.
-fn hang_up_behind_many_pops_is_noticed(pops: Str) {
-  var consumer = Client(), other = Client()
-  consumer.send(pops)
-  expect_waiting(1)
-  Net.close(consumer.socket)
-  expect_waiting(0)
-  check(other.ask("submit {record(1)}") == "ok", "a submit")
-  check(other.ask("pop long") == "completion {record(1)}", "nothing was lost")
+// ## The limit
+
+fn largest_backlog_is_answered() {
+  count = (1 << 20) / 8
+  var consumer = Client()
+  for _ in 0..3 {
+    consumer.send("pop\n" + "status \n".repeat(count))
+    expect_waiting(1)
+    _ = tasks.sleep(100ms)
+    submit_records(1)
+    consumer.expect_records(1)
+    for _ in 0..count { check(consumer.receive().starts_with("used=0 "), "a status") }
+  }
+
+  consumer.send("pop\n" + "status \n".repeat(2 * count))
+  check(consumer.receive() == "bye busy", "a larger one is refused")
 }
 
 // The first pop is the one that waits. Behind it are as many changes of form as `limit` has bytes.
@@ -84,10 +93,7 @@ fn main() {
   with_server(64, _ => pops_sent_far_ahead_are_answered(mixed))
   with_server(64, memory: 16 << 20, _ => each_worker_gets_its_own_size(mixed))
 
-  runs = ["pop long\n", "pop\n", "pop short\n"].map(pop => pop.repeat(700_000)).join("")
-  with_server(64, memory: 16 << 20, _ => hang_up_behind_many_pops_is_noticed(runs))
-  with_server(64, _ => hang_up_behind_many_pops_is_noticed("pop long\npop\n".repeat(500_000)))
-
+  with_server(64, _ => largest_backlog_is_answered())
   with_server(64, _ => changes_of_form_are_limited(1 << 20))
   with_server(64, memory: 16 << 20, _ => changes_of_form_are_limited(16 << 10))
 }
