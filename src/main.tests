@@ -27,6 +27,16 @@ test "producers share one ring, and are refused when it's full" with scenarios {
   })
 }
 
+test "a request may have blanks around its words, but no byte that isn't text" with scenarios {
+  with_server(() => {
+    expect send("a", "  put\t{long(1)}   0 \n") == "ok\n"
+    expect send("a", "\tpop  long\n") == popped(long(1))
+    not_text = concat(["submit {short(2)}", [0xff], "\n"])
+    expect write_bytes("a", not_text, 1s).bytes() == "bye bad-request\n"
+    expect status() == "used=0 capacity=64 head=32 tail=32 waiting=0 oldest=none blocked=0\n"
+  })
+}
+
 test "a bad line closes the connection, and nothing after it is carried out" with scenarios {
   line = each(
     "",
@@ -398,6 +408,20 @@ test "the fill level counts padding, and the oldest entry is never padding" with
   })
 }
 
+test "a long completion and its padding may fill the smallest ring" with scenarios {
+  with_server(capacity: 48, () => {
+    expect send("a", "submit {long(1)}\n") == "ok\n"
+    expect send("a", "pop\n") == popped(long(1))
+    expect send("a", "submit {long(2)}\n") == "ok\n"
+    expect send("a", "status\n")
+      == "used=48 capacity=48 head=32 tail=32 waiting=0 oldest={long(2)} blocked=0\n"
+    expect send("a", "submit {short(3)}\n") == "full\n"
+    expect send("a", "pop long\n") == popped(long(2))
+    expect send("a", "status\n")
+      == "used=0 capacity=48 head=32 tail=32 waiting=0 oldest=none blocked=0\n"
+  })
+}
+
 test "a consumer counts as waiting until it's served or hangs up" with scenarios {
   with_server(() => {
     for consumer in ["a", "b", "c"] { expect send(consumer, "pop\n") == "" }
@@ -498,6 +522,12 @@ test "SIGHUP changes nothing" with scenarios {
     send_sigterm()
     expect receive("a") == "bye stopping\n"
     expect since.was_logged("stopped with 16 bytes still in the ring")
+  })
+}
+
+test "the ring is 1 MiB by default" with scenarios {
+  with_server(capacity: none, () => {
+    expect status() == "used=0 capacity=1048576 head=0 tail=0 waiting=0 oldest=none blocked=0\n"
   })
 }
 

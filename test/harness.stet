@@ -73,6 +73,18 @@ pub fn send_signal(server: exec.Child, signal: unix.SignalKind) {
   check(Exec.signal(server, signal, false) is :done, "the signal is sent")
 }
 
+// Returns all that the server writes to one of its piped streams, once it has exited.
+pub fn read_stream(server: exec.Child, stream: exec.Stream) -> Text {
+  read_rest(Exec.stream(server, stream) else panic("the stream isn't piped"))
+}
+
+// Reads until the stream ends or is reset.
+pub fn read_rest(stream: net.ConnId) -> Text {
+  var bytes = List<u8>()
+  while tasks.limit_waits(20s, () => Net.read(stream, edit bytes, 1 << 16)) is :ok(_) {}
+  bytes.utf8_lossy()
+}
+
 // ## Records, in hex
 
 pub fn short(id: Int) -> Text { id.hex(32) }
@@ -176,6 +188,19 @@ pub fn all_consumers() -> List<Client> {
 
   check(consumers.size > 0, "there's room for a consumer")
   check(consumers[0].ask("pop") == "completion {record(0)}", "the refused consumer took nothing")
+  consumers
+}
+
+// Returns a new consumer for each of `pops`, once they're all waiting, in that order.
+pub fn waiting_consumers(pops: [Str]) -> List<Client> {
+  var consumers = List<Client>()
+  for ahead, pop in pops {
+    var consumer = Client()
+    consumer.send("{pop}\n")
+    expect_waiting(ahead + 1)
+    consumers.push(consumer)
+  }
+
   consumers
 }
 

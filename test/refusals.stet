@@ -5,7 +5,7 @@ import net
 import tasks
 import ./harness {
   Client, arrive, ask_once, await_port, await_status, check, expect_waiting, record, short,
-  start_server, submit_records, with_server, with_small_server,
+  start_server, submit_records, waiting_consumers, with_server, with_small_server,
 }
 
 // ## Every kind of client, refused in every way
@@ -156,25 +156,13 @@ fn refused_clients_hold_no_connections(request: Str, other_request: Str, expecte
   arrive(edit clients, other_request, expected)
 }
 
-fn waiting_consumers(count: Size) -> List<Client> {
-  var consumers = List<Client>()
-  for ahead in 0..count {
-    var consumer = Client()
-    consumer.send("pop\n")
-    expect_waiting(ahead + 1)
-    consumers.push(consumer)
-  }
-
-  consumers
-}
-
 fn pop_again(clients: [Client]) {
   for client in clients { _ = Net.write_some(client.socket, "pop\n") }
 }
 
 // Sixty clients each send their `requests`, get `bye busy` and go on sending.
 fn refused_crowd_keeps_nobody_out(consumer_count: Size, requests: fn(Int) -> Text) {
-  var consumers = waiting_consumers(consumer_count)
+  var consumers = waiting_consumers(List.filled(consumer_count, "pop"))
   var crowd = List<Client>(), accepted = List<Text>()
   for id in 1..=60 {
     var client = Client()

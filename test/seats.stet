@@ -4,7 +4,7 @@ import net
 import tasks
 import ./harness {
   Client, all_consumers, arrive, ask_once, blocked_by, check, expect_blocked, expect_waiting, long,
-  put_shorts, record, short, submit_records, with_server, with_small_server,
+  put_shorts, record, short, submit_records, waiting_consumers, with_server, with_small_server,
 }
 
 // Clients come one at a time and send `request`, until one gets `bye busy`. Returns the others,
@@ -231,6 +231,19 @@ fn worker_that_joins_the_crowd_frees_the_last_place_at_once() {
   expect_waiting(crowd.size)
 }
 
+// `shorts` and `longs` add up to 76, which leaves one place for a consumer.
+fn last_place_is_only_kept_while_the_sizes_are_uneven(shorts: Size, longs: Size) {
+  _workers = waiting_consumers(List.filled(shorts, "pop short") + List.filled(longs, "pop long"))
+  if longs > shorts {
+    check(ask_once("pop long") == "bye busy", "the commoner size is refused")
+  }
+
+  var last = Client()
+  last.send(if longs > shorts { "pop short\n" } else { "pop long\n" })
+  expect_waiting(77)
+  check(ask_once("pop") == "bye busy", "no place is left")
+}
+
 fn main() {
   with_small_server(() => producers_leave_room_for_consumers_and_an_operator())
   with_small_server(64, () => waiting_producers_leave_room_for_a_consumer_and_an_operator())
@@ -261,4 +274,7 @@ fn main() {
   }
 
   with_small_server(64, () => worker_that_joins_the_crowd_frees_the_last_place_at_once())
+  for (shorts, longs) in [(38, 38), (37, 39)] {
+    with_small_server(() => last_place_is_only_kept_while_the_sizes_are_uneven(shorts, longs))
+  }
 }

@@ -3,8 +3,8 @@ import exec
 import net
 import tasks
 import ./harness {
-  Client, await_port, await_status, blocked_by, check, long, put_shorts, send_signal, short,
-  start_server, with_server,
+  Client, ask_once, await_port, await_status, blocked_by, check, expect_waiting, is_listening, long,
+  put_shorts, read_rest, read_stream, send_signal, short, start_server, with_server,
 }
 
 const capacity = 1 << 20
@@ -43,7 +43,7 @@ fn number_in(lines: [Str], before: Str, after: Str) -> Int? {
 data Report { in_ring: Int?, on_their_way: Int? }
 
 fn await_report(server: Server) -> Report {
-  log = read_rest(Exec.stream(server.process, :error) else panic("no log"))
+  log = read_stream(server.process, :error)
   check(Exec.wait(server.process) is :exited(0), "the server stops cleanly")
 
   ring_bytes = number_in(log.lines(), "stopped with ", " bytes still in the ring, which are lost")
@@ -60,13 +60,6 @@ fn await_report(server: Server) -> Report {
 fn stop(server: Server) -> Report {
   send_signal(server.process, :term)
   await_report(server)
-}
-
-// Reads until the stream ends or is reset.
-fn read_rest(stream: net.ConnId) -> Text {
-  var bytes = List<u8>()
-  while tasks.limit_waits(20s, () => Net.read(stream, edit bytes, 1 << 16)) is :ok(_) {}
-  bytes.utf8_lossy()
 }
 
 // A last line that has no LF was cut short.
@@ -136,6 +129,21 @@ fn only_consumers_with_missing_completions_are_counted() {
   check(3000 - pop_again_and_read(paused) <= count <= 3000, "{count} is for one consumer")
 }
 
+fn sigint_stops_the_server() {
+  server = start_server(64, log: :pipe)
+  check(is_listening(server), "the server starts")
+  check(ask_once("submit {short(1)}") == "ok", "a submit")
+  var consumer = Client()
+  consumer.send("pop long\n")
+  expect_waiting(1)
+
+  send_signal(server, :int)
+  check(consumer.receive() == "bye stopping", "the consumer gets its goodbye")
+  log = read_stream(server, :error)
+  check(log.contains("stopped with 16 bytes still in the ring"), "the loss is logged")
+  check(Exec.wait(server) is :exited(0), "the server stops cleanly")
+}
+
 fn sighup_changes_nothing() {
   server = start_with(0)
   var operator = Client(server.port), consumer = Client(server.port)
@@ -155,7 +163,7 @@ fn sighup_changes_nothing() {
 
   send_signal(server.process, :term)
   check(consumer.receive() == "bye stopping", "the consumer gets its goodbye")
-  log = read_rest(Exec.stream(server.process, :error) else panic("no log"))
+  log = read_stream(server.process, :error)
   check(log.contains("stopped with 16 bytes still in the ring"), "the loss is logged")
 }
 
@@ -252,6 +260,7 @@ fn log_tells_the_truth(load: Load, sequel: Sequel, fate: Fate) {
 }
 
 fn main() {
+  sigint_stops_the_server()
   sighup_changes_nothing()
   with_server(64, server => stop_accepts_no_waiting_record(server))
 
