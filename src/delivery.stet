@@ -3,8 +3,8 @@
 import net
 import tasks
 import server/listener
-import ./intake { Intake }
 import ./ledger { Deliveries }
+import ./linger
 
 pub const shutdown_timeout = 4s
 
@@ -43,7 +43,7 @@ fn update(socket: net.ConnId) -> Bool {
 // yet.
 pub fn finish(socket: net.ConnId, is_aborted: Bool) {
   if not is_aborted {
-    wait_while(socket, () => Net.unacked_bytes(socket) > 0 and not listener.is_draining())
+    linger.wait_while(socket, () => Net.unacked_bytes(socket) > 0 and not listener.is_draining())
   }
 
   // It has everything, or it has died.
@@ -55,33 +55,10 @@ pub fn finish(socket: net.ConnId, is_aborted: Bool) {
   // A stop may cancel an idle session at once, but what its consumer reads in time isn't lost.
   time_left = begin_stop() - Clock.monotonic()
   if time_left > 0s {
-    tasks.uncanceled(time_left, () => wait_while(socket, () => update(socket)))
+    tasks.uncanceled(time_left, () => linger.wait_while(socket, () => update(socket)))
   }
 
   _ = update(socket)
-}
-
-// Also returns if the client dies, or the task is canceled.
-pub fn wait_while(socket: net.ConnId, is_pending: fn() -> Bool) {
-  while_dropping_input(socket, () => {
-    while is_pending() and Net.peek(socket) is not :broken {
-      if tasks.sleep(100ms) is not :woke { return }
-    }
-  })
-}
-
-// A departing client may not read until it has finished sending, so a wait for it takes its input.
-pub fn while_dropping_input<E>(socket: net.ConnId, wait: fn() fails E) {
-  tasks.cancel_when(wait, () => {
-    drop_input(socket)
-    _ = tasks.sleep(forever)
-  })
-}
-
-// Returns when the input ends, or the task is canceled.
-pub fn drop_input(socket: net.ConnId) {
-  var intake = Intake(socket), ignored = List<u8>()
-  while intake.read(edit ignored) {}
 }
 
 // Returns the deadline for deliveries. The first call leaves out the consumers that are already

@@ -5,6 +5,7 @@ import tasks
 import server/listener
 import ./backlog
 import ./delivery
+import ./linger
 import ./seats { Role }
 
 // How long a client has to finish what it was sending, before that would reset its connection.
@@ -41,7 +42,7 @@ pub fn turn_away(edit connection: listener.Connection, goodbye: Str) {
 pub fn let_go(socket: net.ConnId, role: Role?) {
   // A client that has a seat isn't shown the end yet, since that tells it that the seat is free.
   if role is none { Net.shutdown(socket) }
-  tasks.limit_waits(grace, () => delivery.drop_input(socket))
+  tasks.limit_waits(grace, () => linger.drop_input(socket))
 
   if role is some(:consumer(_)) {
     delivery.finish(socket, is_aborted: false)
@@ -58,7 +59,7 @@ pub fn let_go(socket: net.ConnId, role: Role?) {
 
 fn await_replies(socket: net.ConnId) {
   var fewest = Net.unacked_bytes(socket), deadline = Clock.monotonic() + patience
-  delivery.wait_while(socket, () => {
+  linger.wait_while(socket, () => {
     unacked = Net.unacked_bytes(socket)
     if unacked < fewest {
       fewest = unacked

@@ -9,6 +9,7 @@ import ./completion { Completion, Form }
 import ./delivery
 import ./intake { Intake }
 import ./ledger { Deliveries }
+import ./linger
 import ./protocol
 import ./refusal
 import ./relay { Relay }
@@ -63,7 +64,7 @@ fn answer_requests(edit connection: listener.Connection, edit seat: Seat?) {
     }
   }
 
-  delivery.while_dropping_input(connection.socket, () => {
+  linger.while_dropping_input(connection.socket, () => {
     if goodbye is some(line) { connection.send(line) }
     delivery.flush(edit connection)
   })
