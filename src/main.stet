@@ -55,7 +55,7 @@ fn main() {
 }
 
 pub fn serve(address: net.Address, max_connections: Int) {
-  listening = talk.options(max_connections)
+  listening = listener_options(max_connections)
   with Seating = Seats(Size(listening.effective_max_connections())),
       Deliveries = Ledger(),
       Rests = semaphore.Semaphore.new(1) {
@@ -70,6 +70,26 @@ pub fn serve(address: net.Address, max_connections: Int) {
     )
     if not has_listened { tasks.quit(1) }
     log_losses()
+  }
+}
+
+// `max_connections` is what the memory allows. There may be file descriptors for fewer.
+fn listener_options(max_connections: Int) -> listener.Options {
+  base = listener.Options {
+    files_per_connection: 0,
+    memory_per_connection: budget.connection_memory,
+    shutdown_timeout: delivery.shutdown_timeout,
+    queues_new_callers: false,  // That queue would let a burst of consumers in out of order.
+
+    // These only end a session that has gone wrong, before it takes the server and the ring with
+    // it. The time is the listener's default, and the memory about twice what budget.stet allows
+    // for.
+    limits: tasks.Limits { cpu: :per_slice(10s), memory: 8 * backlog.max_size },
+  }
+
+  listener.Options {
+    ..base,
+    max_connections: min(max_connections, base.effective_max_connections()),
   }
 }
 

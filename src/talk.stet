@@ -4,10 +4,9 @@ import tasks
 import server/listener
 import server/waiters
 import ./backlog { Backlog }
-import ./budget
 import ./completion { Completion, Form }
+import ./consumer_wait
 import ./delivery
-import ./intake { Intake }
 import ./ledger { Deliveries }
 import ./linger
 import ./protocol
@@ -18,23 +17,6 @@ import ./seats { Role, Seat, Seating }
 
 const bad_request = "bye bad-request\n"
 const busy = "bye busy\n"
-const never_woken = tasks.Notify.new()
-
-// `max_connections` is what the memory allows. There may be file descriptors for fewer.
-pub fn options(max_connections: Int) -> listener.Options {
-  base = listener.Options {
-    files_per_connection: 0,
-    memory_per_connection: budget.connection_memory,
-    shutdown_timeout: delivery.shutdown_timeout,
-    queues_new_callers: false,  // That queue would let a burst of consumers in out of order.
-    limits: tasks.Limits { cpu: :per_slice(10s), memory: 8 * backlog.max_size },
-  }
-
-  listener.Options {
-    ..base,
-    max_connections: min(max_connections, base.effective_max_connections()),
-  }
-}
 
 pub fn handle_connection(edit connection: listener.Connection) {
   var seat: Seat? = none  // A client has a seat from its first submit, put or pop on.
@@ -141,19 +123,7 @@ spec fn has_sent(reply: [u8]) -> Bool {
 // What was read during a wait comes before anything that's still in the connection.
 fn next_line(edit connection: listener.Connection, edit unread: Backlog) -> List<u8> {
   if unread.is_empty() { return connection.read_line(protocol.max_line_size) }
-  if not tasks.yield_now() { fail listener.EndReason.draining }
-
-  loop {
-    if unread.take_line() is some(line) {
-      if line.size > protocol.max_line_size { fail listener.EndReason.too_long }
-      return line
-    }
-
-    // The wait ended partway through a line.
-    room = protocol.max_line_size + "\r".size - unread.size()
-    if room < 0 { fail listener.EndReason.too_long }
-    unread.add(connection.read_until('\n', room) + ['\n'])
-  }
+  consumer_wait.next_line_sent_ahead(edit connection, edit unread)
 }
 
 // Fails if the client would be past a limit in this role.
@@ -224,7 +194,7 @@ fn submit(
 // Sends the next completion, as soon as there's one for this consumer.
 fn pop(edit connection: listener.Connection, edit unread: Backlog, form: Form) {
   // It takes one completion at most, and only after it has looked for a hang-up.
-  claim before Relay.pop(_, _) { last has_hung_up returned false }
+  claim before Relay.pop(_, _) { last consumer_wait.has_hung_up returned false }
   claim before Relay.pop(_, _) { not (Relay.pop returned some(_)) }
 
   // It asks for just the sizes that its consumer did, and waits in just their lines.
@@ -249,63 +219,16 @@ fn pop(edit connection: listener.Connection, edit unread: Backlog, form: Form) {
 
   // The line only notices a hang-up by a consumer that has to wait. Without this, the requests that
   // a dead consumer left behind would take completions that nobody reads.
-  if has_hung_up(edit connection) { fail listener.EndReason.closed }
+  if consumer_wait.has_hung_up(edit connection) { fail listener.EndReason.closed }
 
-  completion =
-    Relay.pop(tasks.current_unit(), form) else wait_in_line(edit connection, edit unread, form)
+  completion = Relay.pop(tasks.current_unit(), form)
+    else consumer_wait.wait_for_completion(edit connection, edit unread, form)
   reply = protocol.completion_line(completion)
   delivery.begin(connection.socket, reply)
   connection.send(reply)
 
   // This is now the only copy, so don't hold it back for the replies to later requests.
   delivery.flush(edit connection)
-}
-
-// TCP holds a hang-up back until the input ahead of it has been read, and `wait_in_queue` would
-// stop reading at a fixed size. So it's told to read nothing, and a second task reads everything.
-fn wait_in_line(
-  edit connection: listener.Connection,
-  edit unread: Backlog,
-  form: Form,
-) -> Completion {
-  unread.add(connection.buffered())
-  connection.skip(connection.buffered_size())
-
-  socket = connection.socket
-  popped = tasks.cancel_when_with(
-    edit unread,
-    () => waiters.wait_in_queue(
-      edit connection,
-      relay.keys_for(form),
-      forever,
-      waiters.WaitOptions { read_ahead_bytes: 0, max_keys: relay.keys_per_consumer },
-      query => Relay.answer_consumer(query),
-      _ => Relay.pop(tasks.current_unit(), form),
-    ),
-    input => read_ahead(socket, edit input),
-  ) catch reason {
-    fail if unread.is_too_large() { listener.EndReason.full } else { reason }
-  }
-
-  // With no timeout, only a shutdown ends the wait empty-handed.
-  popped else fail listener.EndReason.draining
-}
-
-// Returns, and so cancels the wait, only if the backlog is over its limit.
-fn read_ahead(socket: net.ConnId, edit unread: Backlog) {
-  var intake = Intake(socket), input = List<u8>()
-  while not unread.is_too_large() {
-    if not intake.read(edit input) {
-      _ = tasks.sleep(forever)  // The wait sees a hang-up for itself, now that it has arrived.
-      return
-    }
-
-    unread.add(input)
-  }
-}
-
-fn has_hung_up(edit connection: listener.Connection) -> Bool {
-  connection.wait_for(never_woken, 0s, () => false) is :peer_closed
 }
 
 // Tells the client why its connection is ending, if it can still be told.
