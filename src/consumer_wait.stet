@@ -6,6 +6,7 @@ import server/listener
 import server/waiters
 import ./backlog { Backlog }
 import ./completion { Completion, Form }
+import ./ending { Refusal }
 import ./intake { Intake }
 import ./protocol
 import ./relay { Relay }
@@ -43,7 +44,8 @@ pub fn wait_for_completion(
     ),
     input => read_ahead(socket, edit input),
   ) catch reason {
-    fail if unread.is_too_large() { listener.EndReason.full } else { reason }
+    if unread.is_too_large() { fail Refusal.too_much_input }
+    fail reason
   }
 
   // With no timeout, only a shutdown ends the wait empty-handed.
@@ -74,13 +76,13 @@ pub fn next_line_sent_ahead(
 
   loop {
     if unread.take_line() is some(line) {
-      if line.size > protocol.max_line_size { fail listener.EndReason.too_long }
+      if line.size > protocol.max_line_size { fail Refusal.bad_request }
       return line
     }
 
     // The wait ended partway through a line.
     room = protocol.max_line_size + "\r".size - unread.size()
-    if room < 0 { fail listener.EndReason.too_long }
+    if room < 0 { fail Refusal.bad_request }
     unread.add(connection.read_until('\n', room) + ['\n'])
   }
 }

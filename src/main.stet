@@ -8,6 +8,7 @@ import server/listener
 import ./backlog { PermitPool, Permits }
 import ./budget
 import ./delivery
+import ./ending
 import ./intake { Rests }
 import ./ledger { Deliveries, Ledger }
 import ./line
@@ -65,7 +66,7 @@ pub fn serve(address: net.Address, max_connections: Int) {
       listening,
       port => Console.line("listening on {address.line_with_port(port)}"),
       connection => talk.handle_connection(edit connection),
-      talk.send_goodbye,
+      ending.send_goodbye,
       background: () => { _ = tasks.all(watch_for_stop, ignore_sighup) },
     )
     if not has_listened { tasks.quit(1) }

@@ -12,6 +12,14 @@ const max_patience_ms = 3_600_000
 // A put's duration is the longest that it may wait for room.
 pub type Request = submit(Completion) | put(Completion, Duration) | pop(Form) | status
 
+// The last line that a client is sent, when the server ends its connection.
+pub table Goodbye | line: Str {
+  bad_request     | "bye bad-request\n"
+  busy            | "bye busy\n"
+  idle            | "bye idle\n"
+  stopping        | "bye stopping\n"
+}
+
 pub fn parse_request(line: [u8]) -> Request? {
   // A line is a request only if it has exactly these words.
   spec words = line.word_list()

@@ -1,5 +1,4 @@
 // Handles one connection: it reads each request, carries it out, and sends the reply.
-import net
 import tasks
 import server/listener
 import server/waiters
@@ -7,57 +6,38 @@ import ./backlog { Backlog }
 import ./completion { Completion, Form }
 import ./consumer_wait
 import ./delivery
+import ./ending { Refusal }
 import ./ledger { Deliveries }
-import ./linger
 import ./protocol
-import ./refusal
 import ./relay { Relay }
 import ./room
 import ./seats { Role, Seat, Seating }
 
-const bad_request = "bye bad-request\n"
-const busy = "bye busy\n"
-
+// Every connection ends with a failure, which is a Refusal or else the listener's own reason.
 pub fn handle_connection(edit connection: listener.Connection) {
-  var seat: Seat? = none  // A client has a seat from its first submit, put or pop on.
-  answer_requests(edit connection, edit seat) catch reason {
-    if is_consumer(seat) {
-      delivery.finish(connection.socket, is_aborted: reason is :aborted)
-    }
-
-    fail reason
+  // A client that's refused is told so, and nothing more that it sent is carried out.
+  claim after answer_request(_, _, _) failed Refusal(refusal) {
+    ending.refuse(_, _, refusal) called
   }
 
-  refusal.let_go(connection.socket, seat?.role)
+  claim before answer_request(_, _, _) { answer_request never failed }
+
+  var seat: Seat? = none  // A client has a seat from its first submit, put or pop on.
+  {
+    var unread = Backlog.new()
+    loop { answer_request(edit connection, edit unread, edit seat) }
+  } catch failure {
+    match failure {
+      Refusal(refusal) => ending.refuse(edit connection, seat, refusal)
+      listener.EndReason(reason) => ending.end(edit connection, seat, reason)
+    }
+  }
 }
 
 fn is_consumer(seat: Seat?) -> Bool { seat?.role is some(:consumer(_)) }
 
-// Returns once the client has been refused and sent its goodbye. Any other ending is a failure.
-fn answer_requests(edit connection: listener.Connection, edit seat: Seat?) {
-  var unread = Backlog.new(), goodbye: Str? = none
-  {
-    while answer_request(edit connection, edit unread, edit seat) {}
-  } catch reason {
-    goodbye = match reason {
-      :too_long => bad_request
-      :full if seat is not none => busy
-      else => fail reason
-    }
-  }
-
-  linger.while_dropping_input(connection.socket, () => {
-    if goodbye is some(line) { connection.send(line) }
-    delivery.flush(edit connection)
-  })
-}
-
-// Reads one line and replies to it. Returns false if the connection has to close.
-fn answer_request(
-  edit connection: listener.Connection,
-  edit unread: Backlog,
-  edit seat: Seat?,
-) -> Bool {
+// Reads one line and replies to it.
+fn answer_request(edit connection: listener.Connection, edit unread: Backlog, edit seat: Seat?) {
   // The ring changes only as the line asked, and only once.
   claim next_line.calls.size <= 1 and submit.calls.size <= 1 and pop.calls.size <= 1
   claim before submit(_, _, completion, patience) {
@@ -85,22 +65,23 @@ fn answer_request(
   claim listener.Connection.send.calls.size <= 1
   claim if succeeds {
     last next_line returned line and match protocol.parse_request(line) {
-      some(:submit(_) | :put(_, _)) => result and submit returned _
-      some(:pop(_)) => result and pop returned _
-      some(:status) => result
-        and any Relay.status() returned status { has_sent(protocol.status_line(status)) }
-      none => not result and has_sent(bad_request)
+      some(:submit(_) | :put(_, _)) => submit returned _
+      some(:pop(_)) => pop returned _
+      some(:status) => any Relay.status() returned status { has_sent(protocol.status_line(status)) }
+      none => false
     }
+  }
+
+  // A line that isn't a request is refused, and its only reply is the goodbye.
+  claim if last next_line returned line and protocol.parse_request(line) is none {
+    fails Refusal.bad_request and listener.Connection.send never called
   }
 
   connection.mark_idle()
   line = next_line(edit connection, edit unread)
 
   // A bad line closes the connection, since the client may be speaking some other protocol.
-  request = protocol.parse_request(line) else {
-    connection.send(bad_request)
-    return false
-  }
+  request = protocol.parse_request(line) else fail Refusal.bad_request
 
   match request {
     :submit(completion) => submit(edit connection, edit seat, completion, patience: 0s)
@@ -113,7 +94,6 @@ fn answer_request(
   }
 
   if is_consumer(seat) and request is not :pop(_) { delivery.follow_reply(edit connection) }
-  true
 }
 
 spec fn has_sent(reply: [u8]) -> Bool {
@@ -126,26 +106,17 @@ fn next_line(edit connection: listener.Connection, edit unread: Backlog) -> List
   consumer_wait.next_line_sent_ahead(edit connection, edit unread)
 }
 
-// Fails if the client would be past a limit in this role.
-fn take_seat(edit connection: listener.Connection, edit seat: Seat?, role: Role) {
+// Fails if the client would be past a limit in this role. It then keeps any seat that it had.
+fn take_seat(edit seat: Seat?, role: Role) {
   if edit seat is some(held) {
-    if held.change_role(role) { return }
-
-    // Places are short, so it only keeps its own if closing at once could cost it a reply.
-    if not refusal.has_nothing_to_lose(edit connection) { fail listener.EndReason.full }
-    Deliveries.forget(connection.socket)
-    seat = none
+    if not held.change_role(role) { fail Refusal.no_seat }
   } else {
-    seat = Seating.take_seat(tasks.current_unit(), role)
-    if seat is not none { return }
+    seat = Seating.take_seat(tasks.current_unit(), role) else fail Refusal.no_seat
   }
-
-  refusal.turn_away(edit connection, busy)
-  fail listener.EndReason.full
 }
 
 fn become_consumer(edit connection: listener.Connection, edit seat: Seat?, form: Form) {
-  take_seat(edit connection, edit seat, :consumer(form))
+  take_seat(edit seat, :consumer(form))
 
   // Giving up on a consumer that's slow to read would discard the completions on their way to it.
   connection.write_timeout = forever
@@ -184,7 +155,7 @@ fn submit(
 
   // A consumer never waits for room, since it may be the one that has to make it.
   may_wait = patience > 0s and not is_consumer(seat)
-  if seat is none { take_seat(edit connection, edit seat, :producer) }
+  if seat is none { take_seat(edit seat, :producer) }
 
   is_accepted = Relay.submit(completion)
     or (may_wait and room.wait_in_line(edit connection, completion, patience))
@@ -229,17 +200,4 @@ fn pop(edit connection: listener.Connection, edit unread: Backlog, form: Form) {
 
   // This is now the only copy, so don't hold it back for the replies to later requests.
   delivery.flush(edit connection)
-}
-
-// Tells the client why its connection is ending, if it can still be told.
-pub fn send_goodbye(socket: net.Conn, reason: listener.EndReason) {
-  goodbye = match reason {
-    :too_long => bad_request
-    :full => busy
-    :idle => "bye idle\n"
-    :draining => "bye stopping\n"
-    :stopped(_) | :closed | :aborted => return
-  }
-
-  _ = Net.write(socket, goodbye)
 }
