@@ -59,7 +59,7 @@ type Script = List<Action> where it.size <= 6
 // What happens at one instant in the model. A pop or a put is several of these, which share its id.
 type Event =
   | submit(Text)
-  | line_up(Int, Text)
+  | queue_up(Int, Text)
   | end_put(Int)
   | status
   | all_quiet
@@ -113,16 +113,16 @@ fn put(client: Str, id: Int, record: Str, ms: Int?, is_consumer: Bool) -> Calls 
   request = if ms is some(limit) { "put {record} {limit}" } else { "put {record}" }
   if is_consumer { return [during(:submit(record), () => ask(client, request))] }
 
-  (lined_up, ended) = tasks.all(
-    () => during(:line_up(id, record), await_arrival),
+  (queued, ended) = tasks.all(
+    () => during(:queue_up(id, record), await_arrival),
     () => during(:end_put(id), () => ask(client, request)),
   )
 
   expect ms is not none or ended.result == "ok\n"
-  [lined_up, ended]
+  [queued, ended]
 }
 
-// The pop has to join the line as it arrives, so that a later one can't be put ahead of it.
+// The pop has to join the queue as it arrives, so that a later one can't be put ahead of it.
 fn pop(client: Str, id: Int, request: PopRequest, patience: Duration) -> Calls {
   (joined, served) = tasks.all(
     () => during(:join(id, request), await_arrival),
@@ -154,7 +154,7 @@ fn fits(edit model: RelayModel, call: Call<Event, Text>) -> Bool {
     :all_quiet => return call.result == model.status() and model.next_consumer() is none
     :serve(id) => return model.serve(id) is some(reply) and call.result == reply
     :end_put(id) => return model.has_put(id) and call.result == model.end_put(id)
-    :line_up(id, record) => model.put(id, record)
+    :queue_up(id, record) => model.put(id, record)
     :join(id, request) => model.join(id, request)
     :lose(id) => _ = model.serve(id)
     :leave(id) => model.leave(id)

@@ -19,7 +19,7 @@ pub fn has_hung_up(edit connection: listener.Connection) -> Bool {
   connection.wait_for(never_woken, 0s, () => false) is :peer_closed
 }
 
-// Joins the consumers' line, and returns the completion that it pops when its turn comes.
+// Joins the consumers' queues, and returns the completion that it pops when its turn comes.
 //
 // TCP holds a hang-up back until the input ahead of it has been read, and `wait_in_queue` would
 // stop reading at a fixed size. So it's told to read nothing, and a second task reads everything.

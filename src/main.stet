@@ -11,32 +11,33 @@ import ./delivery
 import ./ending
 import ./intake { Rests }
 import ./ledger { Deliveries, Ledger }
-import ./line
+import ./producer_queue { ProducerQueue }
+import ./producer_wait
 import ./relay { Relay }
 import ./ring { Capacity, Ring }
-import ./room
 import ./seats { Seating, Seats }
 import ./talk
 
 // These two functions, whose claims cover the replies, are the only way in and out of the ring.
 claim never uses Relay.submit except [talk.submit]
 claim never uses Relay.pop except [talk.pop]
-claim never uses Ring.push except [relay.State.submit, line.Line.admit]
+claim never uses Ring.push except [relay.State.submit, ProducerQueue.admit]
 claim never uses Ring.pop except [relay.State.pop]
 
 // They're only called to answer a request.
 claim never uses talk.submit except [talk.answer_request]
 claim never uses talk.pop except [talk.answer_request]
 
-// A record only gets into the line for room, and from there into the ring, by way of `talk.submit`.
-claim never uses room.wait_in_line except [talk.submit]
-claim never uses Relay.join except [room.wait_in_line]
-claim never uses Relay.leave except [room.wait_in_line]
-claim never uses line.Line.admit except [relay.State.join, relay.State.leave, relay.State.pop]
+// A record only gets into the queue for room, and from there into the ring, by way of
+// `talk.submit`.
+claim never uses producer_wait.wait_for_room except [talk.submit]
+claim never uses Relay.join except [producer_wait.wait_for_room]
+claim never uses Relay.leave except [producer_wait.wait_for_room]
+claim never uses ProducerQueue.admit except [relay.State.join, relay.State.leave, relay.State.pop]
 
-// Only a stop closes the line.
-claim never uses line.Line.close except [line.Line.admit, relay.State.close_line]
-claim never uses Relay.close_line except [watch_for_stop]
+// Only a stop closes that queue.
+claim never uses ProducerQueue.close except [ProducerQueue.admit, relay.State.close_producer_queue]
+claim never uses Relay.close_producer_queue except [watch_for_stop]
 
 pub data Options is cli.Cli {
   listen: net.Address,             // where clients connect, as HOST:PORT
@@ -98,7 +99,7 @@ fn listener_options(max_connections: Int) -> listener.Options {
 fn watch_for_stop() {
   if Signal.wait_for_term() is not :stop { return }
 
-  Relay.close_line()
+  Relay.close_producer_queue()
   _ = delivery.begin_stop()
 }
 

@@ -156,11 +156,11 @@ test "a consumer waits as long as it takes, and is served at once" with scenario
 
 test "consumers are served first come, first served" with scenarios {
   with_server(() => {
-    expect send("a", "pop\npop\n") == ""  // Its second pop goes to the back of the line.
+    expect send("a", "pop\npop\n") == ""  // Its second pop goes to the back of the queue.
     expect send("b", "pop\n") == ""
     expect send("c", "pop\n") == ""
 
-    // The producer's own pop mustn't jump the line.
+    // The producer's own pop mustn't jump the queue.
     burst = [1, 2, 3].map(id => "submit {short(id)}\n").join("") + "pop\n"
     expect simulate(only: [], () => send("producer", burst)) == "ok\nok\nok\n"
     expect receive("a") == popped(short(1))
@@ -186,7 +186,7 @@ type Consumer = Int where 0 <= it < 4
 type Step = pop(Consumer, PopRequest) | hang_up(Consumer) | submit_short | submit_long
 type Steps = List<Step> where it.size <= 30
 
-test "any pops, hang-ups and submits go as in a plain line, at once" (steps: Steps) with scenarios {
+test "any pops, hang-ups and submits match a plain queue, at once" (steps: Steps) with scenarios {
   with_server(() => {
     var model = RelayModel(64), unanswered = List.filled(4, Deque<PopRequest>())
     for id, step in steps {

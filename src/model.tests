@@ -37,10 +37,10 @@ pub table PopRequest | text: Str   | size: Int? {
   long               | "pop long"  | 32
 }
 
-// The ring of records in hex, and the clients in line for it, first to last.
+// The ring of records in hex, and the clients that are queued for it, first to last.
 pub data RelayModel {
   ring: Model<Text>,
-  line: List<Pop> = [],
+  waiting: List<Pop> = [],
   blocked: List<Put> = [],
   accepted: List<Int> = [],  // producers that are owed an `ok`
 }
@@ -77,17 +77,17 @@ fn RelayModel.accept_what_fits(edit self) {
 }
 
 pub fn RelayModel.join(edit self, consumer: Int, request: PopRequest) {
-  @line.push(Pop { consumer, size: request.size })
+  @waiting.push(Pop { consumer, size: request.size })
 }
 
 pub fn RelayModel.has_pop(self, consumer: Int) -> Bool {
-  @line.any(pop => pop.consumer == consumer)
+  @waiting.any(pop => pop.consumer == consumer)
 }
 
 // The consumer that has waited longest, of those that could take the oldest completion.
 pub fn RelayModel.next_consumer(self) -> Int? {
   size = (try @ring.oldest()).size / 2
-  @line.first_where(pop => pop.size is none or pop.size == size)?.consumer
+  @waiting.first_where(pop => pop.size is none or pop.size == size)?.consumer
 }
 
 // Returns the consumer's reply, or none if it isn't its turn.
@@ -99,9 +99,11 @@ pub fn RelayModel.serve(edit self, consumer: Int) -> Text? {
   "completion {record}\n"
 }
 
-pub fn RelayModel.leave(edit self, consumer: Int) { @line.retain(pop => pop.consumer != consumer) }
+pub fn RelayModel.leave(edit self, consumer: Int) {
+  @waiting.retain(pop => pop.consumer != consumer)
+}
 
 pub fn RelayModel.status(self) -> Text {
   "used={@ring.used()} capacity={@ring.capacity} head={@ring.head} tail={@ring.tail()} "
-    + "waiting={@line.size} oldest={@ring.oldest() else "none"} blocked={@blocked.size}\n"
+    + "waiting={@waiting.size} oldest={@ring.oldest() else "none"} blocked={@blocked.size}\n"
 }

@@ -1,19 +1,20 @@
-// The state that all connections share: the ring, and the clients in line for it. It's edited in
-// place, since a draft would copy the ring. A panic here would end the server, and lose the ring.
+// The state that all connections share: the ring, and the clients that are queued for it. It's
+// edited in place, since a draft would copy the ring. A panic here would end the server, and lose
+// the ring.
 must not panic
 
 import tasks
 import server/waiters
 import ./completion { Completion, Form }
-import ./line { Line, Waiter }
+import ./producer_queue { ProducerQueue, WaitingPut }
 import ./ring { Capacity, Ring }
 
-// Consumers wait in a line for each size, under these keys.
+// Consumers wait in a queue for each size, under these keys.
 const short_key = "short"
 const long_key = "long"
 
-// The lines only give one count, of their places. So that it's twice the number of consumers, one
-// that wants a single size also waits in a line that's never served.
+// The queues only give one count, of their places. So that it's twice the number of consumers, one
+// that wants a single size also waits in a queue that's never served.
 pub const keys_per_consumer = 2
 
 pub table keys_for(form: Form) -> [[u8]; keys_per_consumer] {
@@ -28,7 +29,7 @@ pub shared port Relay = State {
   is_wait_over,
   blocked,
   leave,
-  close_line,
+  close_producer_queue,
   pop,
   answer_consumer,
   status,
@@ -36,12 +37,12 @@ pub shared port Relay = State {
 
 pub type State {
   pub readonly ring: Ring,
-  producers: Line = Line.new(),
+  producers: ProducerQueue = ProducerQueue.new(),
   consumers: waiters.Waiters = waiters.Waiters.new(),
 }
   claim every method { @ring.capacity() == old @ring.capacity() }
 
-  // Until a stop, the first producer in line is never left waiting while there's room for it.
+  // Until a stop, the first producer in the queue is never left waiting while there's room for it.
   claim @producers.is_held_up_by(@ring)
 
   // So a producer never waits on an empty ring, where no pop could ever help it.
@@ -69,7 +70,7 @@ pub fn State.submit(edit self, completion: Completion) -> Bool {
   claim @ring.pending()
     == if result { old @ring.pending() + [completion] } else { old @ring.pending() }
 
-  // It's refused exactly when there's a line or no room, and then the ring is as it was.
+  // It's refused exactly when there's a queue or no room, and then the ring is as it was.
   claim result == (old @producers.size() == 0 and (old @ring).has_room_for(completion))
   claim result or identical(@ring, old @ring)
   claim identical(@producers, old @producers)
@@ -85,17 +86,17 @@ pub fn State.submit(edit self, completion: Completion) -> Bool {
   is_accepted
 }
 
-// Puts a record at the back of the line for room. Returns a key that's woken when its wait is over.
+// Adds a record to the queue for room. Returns a key that's woken when its wait is over.
 pub fn State.join(edit self, producer: tasks.UnitId, completion: Completion) -> tasks.Notify {
   claim @follows(
     old self,
     old @ring.pending(),
-    old @producers.waiting() + [Waiter { producer, completion, turn: result }],
+    old @producers.waiting() + [WaitingPut { producer, completion, turn: result }],
   )
   claim if @ring.pending().size > 0 { @has_woken_a_consumer() }
 
   turn = tasks.Notify.new()
-  @producers.join(Waiter { producer, completion, turn })
+  @producers.join(WaitingPut { producer, completion, turn })
   @producers.admit(edit @ring)
   @wake_next_consumer()
   turn
@@ -105,13 +106,13 @@ pub fn State.is_wait_over(self, producer: tasks.UnitId) -> Bool {
   @producers.is_wait_over(producer)
 }
 
-// How many producers are in line. `status` is slower, since it has to count the consumers.
+// How many producers are in the queue. `status` is slower, since it has to count the consumers.
 pub fn State.blocked(self) -> Size { @producers.size() }
 
 // Ends a producer's wait, and returns whether its record was accepted. If not, it never will be.
 pub fn State.leave(edit self, producer: tasks.UnitId) -> Bool {
   spec waiting = old @producers.waiting()
-  spec others = if result { waiting } else { line.without(waiting, producer) }
+  spec others = if result { waiting } else { producer_queue.without(waiting, producer) }
   claim result == (old @producers).has_accepted(producer)
   claim @producers.has_moved_up(others, old @ring.pending(), @ring.pending())
   claim every other: tasks.UnitId {
@@ -128,7 +129,7 @@ pub fn State.leave(edit self, producer: tasks.UnitId) -> Bool {
   is_accepted
 }
 
-pub fn State.close_line(edit self) {
+pub fn State.close_producer_queue(edit self) {
   claim @producers.is_closed and @producers.waiting() == old @producers.waiting()
   claim identical(@ring, old @ring)
 
@@ -136,9 +137,9 @@ pub fn State.close_line(edit self) {
 }
 
 // Returns none if the ring is empty, its oldest completion is of the wrong size, or another
-// consumer is ahead of this one in the line for that size.
+// consumer is ahead of this one in the queue for that size.
 pub fn State.pop(edit self, consumer: tasks.UnitId, form: Form) -> Completion? {
-  // Only the first in line for the oldest completion is served, or a newcomer if there's no line.
+  // Only the first that's queued for the oldest completion is served, or a newcomer if nobody is.
   claim match (old @ring.pending()).first() {
     some(oldest) => {
       first = (old @consumers).first(key_of(oldest))
@@ -152,7 +153,7 @@ pub fn State.pop(edit self, consumer: tasks.UnitId, form: Form) -> Completion? {
   claim if result is some(popped) and form is :short { popped.to_bytes().size == 16 }
   claim if result is some(popped) and form is :long { popped.to_bytes().size == 32 }
 
-  // It leaves exactly the rest, and behind them any records from the front of the producers' line.
+  // It leaves exactly the rest, and behind them any records from the front of the producers' queue.
   spec rest = (old @ring.pending())[if result is none { 0 } else { 1 }..]
   claim @follows(old self, rest, old @producers.waiting())
 
@@ -217,22 +218,22 @@ fn open_turns(key: [u8], oldest: Completion?) -> Size {
 }
 
 fn key_of(completion: Completion) -> [u8] {
-  // A consumer is in line for a completion exactly if it can take it.
+  // A consumer is queued for a completion exactly if it can take it.
   claim every form: Form { keys_for(form).has(result) == form.takes(completion) }
 
   if completion is :short(_) { short_key } else { long_key }
 }
 
-// Whether the ring and the line are `pending` and `waiting`, after some records have moved from the
-// front of the line into the ring. Just those producers have been accepted since `before`.
-spec fn State.follows(self, before: State, pending: [Completion], waiting: [Waiter]) -> Bool {
+// Whether the ring and the queue are `pending` and `waiting`, after some records have moved from
+// the front of the queue into the ring. Just those producers have been accepted since `before`.
+spec fn State.follows(self, before: State, pending: [Completion], waiting: [WaitingPut]) -> Bool {
   @producers.has_moved_up(waiting, pending, @ring.pending()) and every producer: tasks.UnitId {
     @producers.has_accepted(producer)
       == (before.producers.has_accepted(producer) or @producers.has_passed(waiting, producer))
   }
 }
 
-// Whether the line for the oldest completion was told that its first consumer may take a turn.
+// Whether the queue for the oldest completion was told that its first consumer may take a turn.
 spec fn State.has_woken_a_consumer(self) -> Bool {
   @ring.pending().first() is some(oldest)
     and any waiters.Waiters.wake(_, key, turns) returned _ { key == key_of(oldest) and turns == 1 }

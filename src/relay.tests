@@ -20,7 +20,7 @@ fn new_session() -> tasks.UnitId {
   tasks.isolated(() => tasks.current_unit()) catch _ { panic("it was stopped") }
 }
 
-test "the line for room agrees with the model" (slot_count: SlotCount, steps: List<Step>) {
+test "the queue for room agrees with the model" (slot_count: SlotCount, steps: List<Step>) {
   sessions = List.filled_by(4, _ => new_session())
   with Relay = new(16 * slot_count) {
     var model = RelayModel(16 * slot_count), waiting = Set<Int>()

@@ -46,7 +46,7 @@ pub fn send(connection: Str, text: Str) -> Text {
   write_bytes(connection, text, 1s).bytes().utf8_lossy()
 }
 
-// This waits much less than the second after which the line makes up for a missed wake.
+// This waits much less than the second after which the queue makes up for a missed wake.
 pub fn send_briefly(connection: Str, text: Str) -> Text {
   write_bytes(connection, text, 10ms).bytes().utf8_lossy()
 }

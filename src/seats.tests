@@ -139,7 +139,7 @@ test "whoever comes and goes, each kind keeps to its share, and leaves a way in 
       match step {
         :ask(client, request) => world.ask(client, request)
         :crowd(request) => for client in 0..10 { world.ask(client, request) }
-        // A producer in line stays there, and what it sends isn't read yet.
+        // A producer in the queue stays there, and what it sends isn't read yet.
         :hang_up(client) | :send_nonsense(client) if world.relay.has_put(client) => {}
         :hang_up(client) => if world.clients.has(client) { world.leave(client) }
         :send_nonsense(client) => {

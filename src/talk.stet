@@ -8,9 +8,9 @@ import ./consumer_wait
 import ./delivery
 import ./ending { Refusal }
 import ./ledger { Deliveries }
+import ./producer_wait
 import ./protocol
 import ./relay { Relay }
-import ./room
 import ./seats { Role, Seat, Seating }
 
 // Every connection ends with a failure, which is a Refusal or else the listener's own reason.
@@ -132,22 +132,22 @@ fn submit(
   // This completion is offered to the ring once, and the reply says whether it was taken.
   claim before Relay.submit(offered) { offered == completion and Relay.submit never called }
   claim before listener.Connection.send(_, reply) {
-    is_accepted = Relay.submit returned true or room.wait_in_line returned true
+    is_accepted = Relay.submit returned true or producer_wait.wait_for_room returned true
     Relay.submit returned _ and reply == if is_accepted { "ok\n" } else { "full\n" }
   }
 
   // If it was refused, it waits once, unless it may not wait or comes from a consumer.
   spec is_patient = patience > 0s and not is_consumer(old seat)
-  claim room.wait_in_line.calls.size <= 1
-  claim before room.wait_in_line(_, offered, limit) {
+  claim producer_wait.wait_for_room.calls.size <= 1
+  claim before producer_wait.wait_for_room(_, offered, limit) {
     is_patient and Relay.submit returned false and offered == completion and limit == patience
   }
 
   claim before listener.Connection.send(_, _) {
-    not is_patient or Relay.submit returned true or room.wait_in_line returned _
+    not is_patient or Relay.submit returned true or producer_wait.wait_for_room returned _
   }
 
-  claim after room.wait_in_line(_, _, _) returned _ { listener.Connection.send called }
+  claim after producer_wait.wait_for_room(_, _, _) returned _ { listener.Connection.send called }
   claim if succeeds { listener.Connection.send.calls.size == 1 }
 
   // The ring is about to be lost, so the producer had better keep this one.
@@ -158,7 +158,7 @@ fn submit(
   if seat is none { take_seat(edit seat, :producer) }
 
   is_accepted = Relay.submit(completion)
-    or (may_wait and room.wait_in_line(edit connection, completion, patience))
+    or (may_wait and producer_wait.wait_for_room(edit connection, completion, patience))
   connection.send(if is_accepted { "ok\n" } else { "full\n" })
 }
 
@@ -168,7 +168,7 @@ fn pop(edit connection: listener.Connection, edit unread: Backlog, form: Form) {
   claim before Relay.pop(_, _) { last consumer_wait.has_hung_up returned false }
   claim before Relay.pop(_, _) { not (Relay.pop returned some(_)) }
 
-  // It asks for just the sizes that its consumer did, and waits in just their lines.
+  // It asks for just the sizes that its consumer did, and waits in just their queues.
   claim before Relay.pop(_, asked) { asked == form }
   claim before waiters.wait_in_queue(_, keys, _, _, _, _) { keys == relay.keys_for(form) }
 
@@ -188,8 +188,8 @@ fn pop(edit connection: listener.Connection, edit unread: Backlog, form: Form) {
 
   connection.flush()
 
-  // The line only notices a hang-up by a consumer that has to wait. Without this, the requests that
-  // a dead consumer left behind would take completions that nobody reads.
+  // The queue only notices a hang-up by a consumer that has to wait. Without this, the requests
+  // that a dead consumer left behind would take completions that nobody reads.
   if consumer_wait.has_hung_up(edit connection) { fail listener.EndReason.closed }
 
   completion = Relay.pop(tasks.current_unit(), form)

@@ -63,7 +63,7 @@ fn produce(waiting: Size, limit: Duration, what: Str) {
 }
 
 // Returns how long a new server takes to relay the records. The other clients have a core of their
-// own, and the producer starts once `waiting` of them are in line.
+// own, and the producer starts once `waiting` of them are in the queue.
 fn time_relay<E: Copy>(
   waiting: Size,
   limit: Duration,

@@ -166,7 +166,7 @@ pub fn put_shorts(count: Int) {
   producer.leave()
 }
 
-// Returns a new producer, once it's in line at `position`, counting from 1.
+// Returns a new producer, once it's in the queue at `position`, counting from 1.
 pub fn blocked_by(record: Str, position: Int) -> Client {
   var producer = Client()
   producer.send("put {record}\n")
@@ -215,7 +215,7 @@ pub fn Client.put_far_ahead(self) {
 // Returns once the server has that many consumers waiting.
 pub fn expect_waiting(count: Int) { await_status("waiting", waiting => waiting == count) }
 
-// Returns once the server has that many producers in line.
+// Returns once the server has that many producers in the queue.
 pub fn expect_blocked(count: Int) { await_status("blocked", blocked => blocked == count) }
 
 // Returns once one of the status's numbers is as expected, which has to be in about ten seconds.

@@ -167,14 +167,14 @@ fn sighup_changes_nothing() {
   check(log.contains("stopped with 16 bytes still in the ring"), "the loss is logged")
 }
 
-// When the first in line goes, there's room for the second.
+// When the first in the queue goes, there's room for the second.
 fn stop_accepts_no_waiting_record(server: exec.Child) {
   put_shorts(3)
   var a = blocked_by(long(4), 1), b = blocked_by(short(5), 2)
   b.put_far_ahead()
 
   send_signal(server, :term)
-  check(a.receive() == "bye stopping", "the first in line is told")
+  check(a.receive() == "bye stopping", "the first in the queue is told")
   check(b.receive() == "bye stopping", "so is one that has sent far ahead")
 }
 

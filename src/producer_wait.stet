@@ -6,26 +6,26 @@ import server/listener
 import ./completion { Completion }
 import ./relay { Relay }
 
-// Takes a producer out of the line if its session ends before its wait does.
-unique type Place { producer: tasks.UnitId } cleanup Relay.leave(producer)
+// Takes a producer out of the queue if its session ends before its wait does.
+unique type QueueEntry { producer: tasks.UnitId } cleanup Relay.leave(producer)
 
 type Outcome = accepted | timed_out | stopping | cut_off
 
-// Puts the record in line, and returns whether the ring accepted it before `patience` ran out.
+// Puts the record in the queue, and returns whether the ring accepted it before `patience` ran out.
 // It fails if the server stops first, or the connection is reset.
-pub fn wait_in_line(
+pub fn wait_for_room(
   edit connection: listener.Connection,
   completion: Completion,
   patience: Duration,
 ) -> Bool {
   claim before Relay.join(_, offered) { offered == completion and Relay.join never called }
 
-  // The answer is the line's own. A record that was accepted never leads to a goodbye.
+  // The answer is the queue's own. A record that was accepted never leads to a goodbye.
   claim if succeeds { Relay.leave.calls.size == 1 and Relay.leave returned result }
   claim if Relay.leave returned true { succeeds or fails :aborted }
 
   producer = tasks.current_unit()
-  place = Place { producer }
+  entry = QueueEntry { producer }
   turn = Relay.join(producer, completion)
 
   // The time has to run out even if the producer isn't reading its earlier replies.
@@ -40,7 +40,7 @@ pub fn wait_in_line(
     },
   )
 
-  place.cancel_cleanup()
+  entry.cancel_cleanup()
   match outcome {
     :accepted => true
     :timed_out => false
@@ -63,5 +63,5 @@ fn await_reset(socket: net.ConnId) {
   while Net.peek(socket) is not :broken and tasks.sleep(time_between_looks()) is :woke {}
 }
 
-// It grows with the line, so that thousands of producers that have died don't keep the server busy.
+// It grows with the queue, so that thousands of dead producers don't keep the server busy.
 fn time_between_looks() -> Duration { max(100ms, 100us * Relay.blocked()) }

@@ -46,7 +46,7 @@ fn blocked_by(requests: Str) -> net.Conn {
   producer
 }
 
-// Returns a new producer that's in line, and whose session is stuck in a write. The network holds
+// Returns a new producer that's queued, and whose session is stuck in a write. The network holds
 // the replies to its first 500 statuses, but not those to the 500 that are just ahead of the put.
 fn blocked_while_not_reading(put: Str) -> net.Conn {
   producer = connect()
@@ -58,7 +58,7 @@ fn blocked_while_not_reading(put: Str) -> net.Conn {
   producer
 }
 
-test "nobody passes the first in line, even with a record that would fit" {
+test "nobody passes the first in the queue, even with a record that would fit" {
   with_server(() => {
     (a, c) = (connect(), connect())
     for record in shorts(4) { expect send(a, "put {record}\n") == "ok\n" }
@@ -90,7 +90,7 @@ test "a waiting record needs room for its padding, which isn't laid until then" 
   })
 }
 
-test "each put that was sent ahead joins the back of the line, and holds no reply back" {
+test "each put that was sent ahead joins the back of the queue, and holds no reply back" {
   with_server(() => {
     a = connect()
     expect send(a, puts(shorts(6)) + "status\n") == "ok\n".repeat(4)
@@ -162,7 +162,7 @@ test "a pop behind a waiting put takes nothing once its client has hung up" {
 
 // ## Time limits
 
-test "when the first in line runs out of time, its record is dropped and the next is accepted" {
+test "when the first producer runs out of time, its record is dropped and the next is accepted" {
   with_server(() => {
     put_shorts(3)
     began = Clock.monotonic()
@@ -192,7 +192,7 @@ test "a put's time starts when the one ahead of it is done" {
   })
 }
 
-test "a producer that isn't reading its replies doesn't hold up the line" {
+test "a producer that isn't reading its replies doesn't hold up the queue" {
   is_timed = each(false, true)
   with_server(() => {
     put_shorts(3)
@@ -211,7 +211,7 @@ test "a producer that isn't reading its replies doesn't hold up the line" {
 
 // ## Leaving
 
-test "when the first in line is reset, its record is dropped and the next is accepted" {
+test "when the first in the queue is reset, its record is dropped and the next is accepted" {
   sent_ahead = each(0, 1000)
   with_server(() => {
     put_shorts(3)
@@ -267,7 +267,7 @@ test "a put that races a stop gets ok exactly if its record went into the ring" 
   })
 }
 
-test "a stop logs a record that was accepted from the line, and not the one behind it" {
+test "a stop logs a record that was accepted from the queue, and not the one behind it" {
   with_server(() => {
     put_shorts(3)
     a = blocked_by("put {long(4)}\n")

@@ -1,5 +1,5 @@
 // The producers that are waiting for room, first to last. Their records wait here, and go into the
-// ring in the same step that makes room. So the line never depends on a producer's session, which
+// ring in the same step that makes room. So the queue never depends on a producer's session, which
 // may be stuck in a write.
 must not panic
 
@@ -9,32 +9,32 @@ import ./completion { Completion }
 import ./ring { Ring }
 
 // `turn` is woken when its wait is over.
-pub data Waiter { producer: tasks.UnitId, completion: Completion, turn: tasks.Notify }
+pub data WaitingPut { producer: tasks.UnitId, completion: Completion, turn: tasks.Notify }
 
-pub type Line {
-  waiters: Deque<Waiter> = Deque(),
+pub type ProducerQueue {
+  puts: Deque<WaitingPut> = Deque(),
   accepted: Set<tasks.UnitId> = Set(),  // their records are in the ring, and they're yet to be told
   pub readonly is_closed: Bool = false,
 }
   // Only a stop closes it, and then for good.
   claim every method except [admit, close] { @is_closed == old @is_closed }
 
-pub fn Line.new() -> Line { Line {} }
+pub fn ProducerQueue.new() -> ProducerQueue { ProducerQueue {} }
 
-pub fn Line.size(self) -> Size { @waiters.size }
+pub fn ProducerQueue.size(self) -> Size { @puts.size }
 
-pub fn Line.is_wait_over(self, producer: tasks.UnitId) -> Bool {
+pub fn ProducerQueue.is_wait_over(self, producer: tasks.UnitId) -> Bool {
   @is_closed or @accepted.has(producer)
 }
 
-pub fn Line.join(edit self, waiter: Waiter) {
-  claim @waiting() == old @waiting() + [waiter]
+pub fn ProducerQueue.join(edit self, put: WaitingPut) {
+  claim @waiting() == old @waiting() + [put]
 
-  @waiters.push_back(waiter)
+  @puts.push_back(put)
 }
 
-// Moves records from the front of the line into the ring, until one doesn't fit.
-pub fn Line.admit(edit self, edit ring: Ring) {
+// Moves records from the front of the queue into the ring, until one doesn't fit.
+pub fn ProducerQueue.admit(edit self, edit ring: Ring) {
   claim @has_moved_up(old @waiting(), old ring.pending(), ring.pending())
   claim @is_held_up_by(ring)
   claim ring.capacity() == old ring.capacity()
@@ -49,7 +49,7 @@ pub fn Line.admit(edit self, edit ring: Ring) {
   claim before Ring.push(_, _) { not old @is_closed and listener.is_stopping returned false }
   claim @is_closed == (old @is_closed or listener.is_stopping returned true)
 
-  if @waiters.is_empty() { return }
+  if @puts.is_empty() { return }
 
   // A pop may be carried out after SIGTERM, and before the task that watches for it has run.
   if listener.is_stopping() { @close() }
@@ -57,27 +57,27 @@ pub fn Line.admit(edit self, edit ring: Ring) {
 
   spec before = self
   spec pending = ring.pending()
-  while @waiters.first() is some(first) and ring.push(first.completion) {
+  while @puts.first() is some(first) and ring.push(first.completion) {
     invariant @has_moved_up(before.waiting(), pending, ring.pending())
 
     _ = @accepted.add(first.producer)
     first.turn.wake_all()
-    @waiters.pop_front()
+    @puts.pop_front()
   }
 }
 
 // Accepts no more records, since the ring is about to be lost, and tells those who are waiting.
-pub fn Line.close(edit self) {
+pub fn ProducerQueue.close(edit self) {
   claim @is_closed
 
   if @is_closed { return }
 
   @is_closed = true
-  for waiter in @waiters { waiter.turn.wake_all() }
+  for put in @puts { put.turn.wake_all() }
 }
 
 // Ends a producer's wait, and returns whether its record was accepted. If not, it's dropped.
-pub fn Line.leave(edit self, producer: tasks.UnitId) -> Bool {
+pub fn ProducerQueue.leave(edit self, producer: tasks.UnitId) -> Bool {
   claim result == (old self).has_accepted(producer)
   claim @waiting() == if result { old @waiting() } else { without(old @waiting(), producer) }
   claim every other: tasks.UnitId {
@@ -86,9 +86,9 @@ pub fn Line.leave(edit self, producer: tasks.UnitId) -> Bool {
 
   if @accepted.swap_remove(producer) { return true }
 
-  for index in 0..@waiters.size {
-    if @waiters[index].producer == producer {
-      @waiters.remove(index)
+  for index in 0..@puts.size {
+    if @puts[index].producer == producer {
+      @puts.remove(index)
       break
     }
   }
@@ -98,37 +98,39 @@ pub fn Line.leave(edit self, producer: tasks.UnitId) -> Bool {
 
 // ## For the claims
 
-pub spec fn Line.waiting(self) -> [Waiter] { @waiters.items() }
+pub spec fn ProducerQueue.waiting(self) -> [WaitingPut] { @puts.items() }
 
-pub spec fn Line.has_accepted(self, producer: tasks.UnitId) -> Bool { @accepted.has(producer) }
+pub spec fn ProducerQueue.has_accepted(self, producer: tasks.UnitId) -> Bool {
+  @accepted.has(producer)
+}
 
-// Whether the first in line, if there is one, has a reason to wait.
-pub spec fn Line.is_held_up_by(self, ring: Ring) -> Bool {
+// Whether the first in the queue, if there is one, has a reason to wait.
+pub spec fn ProducerQueue.is_held_up_by(self, ring: Ring) -> Bool {
   @is_closed or @waiting().size == 0 or not ring.has_room_for(@waiting()[0].completion)
 }
 
-// Whether this is the line `waiting`, less some at its front whose records were added in order to
+// Whether this is the queue `waiting`, less some at its front whose records were added in order to
 // the ring's completions, taking those from `before` to `after`.
-pub spec fn Line.has_moved_up(
+pub spec fn ProducerQueue.has_moved_up(
   self,
-  waiting: [Waiter],
+  waiting: [WaitingPut],
   before: [Completion],
   after: [Completion],
 ) -> Bool {
   count = waiting.size - @waiting().size
   count >= 0
     and @waiting() == waiting[count..]
-    and after == before + waiting[..count].map(waiter => waiter.completion)
+    and after == before + waiting[..count].map(put => put.completion)
 }
 
 // Whether the producer was among those at the front of `waiting` that have since gone.
-pub spec fn Line.has_passed(self, waiting: [Waiter], producer: tasks.UnitId) -> Bool {
+pub spec fn ProducerQueue.has_passed(self, waiting: [WaitingPut], producer: tasks.UnitId) -> Bool {
   any index in 0..waiting.size {
     index < waiting.size - @waiting().size and waiting[index].producer == producer
   }
 }
 
-pub spec fn without(waiting: [Waiter], producer: tasks.UnitId) -> [Waiter] {
-  index = waiting.find_where(waiter => waiter.producer == producer) else return waiting
+pub spec fn without(waiting: [WaitingPut], producer: tasks.UnitId) -> [WaitingPut] {
+  index = waiting.find_where(put => put.producer == producer) else return waiting
   waiting[..index] + waiting[index + 1..]
 }

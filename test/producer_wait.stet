@@ -6,7 +6,7 @@ import ./harness { Client, blocked_by, check, expect_blocked, long, put_shorts, 
 // What a waiting producer does before its connection is reset.
 type Prelude = nothing | shut_down | send_far_ahead
 
-fn reset_producer_leaves_the_line(prelude: Prelude) {
+fn reset_producer_leaves_the_queue(prelude: Prelude) {
   put_shorts(3)
   var a = blocked_by(long(4), 1), b = blocked_by(short(5), 2), c = blocked_by(short(6), 3)
   match prelude {
@@ -18,7 +18,7 @@ fn reset_producer_leaves_the_line(prelude: Prelude) {
   _ = tasks.sleep(300ms)
   expect_blocked(3)
   net.reset(a.socket)
-  check(b.receive() == "ok", "the next in line is accepted")
+  check(b.receive() == "ok", "the next in the queue is accepted")
   check(
     b.ask("status") == "used=64 capacity=64 head=0 tail=0 waiting=0 oldest={short(1)} blocked=1",
     "the last one still waits",
@@ -44,6 +44,6 @@ fn time_never_runs_out_early() {
 fn main() {
   with_server(64, _ => time_never_runs_out_early())
   for prelude in Prelude.all {
-    with_server(64, _ => reset_producer_leaves_the_line(prelude))
+    with_server(64, _ => reset_producer_leaves_the_queue(prelude))
   }
 }
