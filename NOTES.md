@@ -73,9 +73,8 @@ These are the ones that neither SPEC.md nor README.md gives.
 
 ### Refusals
 - A client whose first `submit`, `put` or pop gets `bye busy` is disconnected at once. If it's still
-  sending, its connection is reset after the goodbye. A producer or a consumer that's refused a
-  place is also disconnected at once, if its system has every reply and it has sent nothing further.
-- Any other refused client has 0.3 seconds after its goodbye to finish sending, and keeps its place
+  sending, its connection is reset after the goodbye. A producer or a consumer that's refused a seat is also disconnected at once, if its system has every reply and it has sent nothing further.
+- Any other refused client has 0.3 seconds after its goodbye to finish sending, and keeps its seat
   for that time unless it hangs up.
 
 ### Stopping

@@ -26,8 +26,8 @@ pub type Seats {
   claim 4 * (@plain.size + @short.size + @long.size) <= 3 * @max_connections
   claim @producers.size + @plain.size + @short.size + @long.size <= max(@max_connections - 1, 0)
 
-  // If the consumers all ask for one size, there's a place for another. With under nine connections
-  // the producers may leave only one place, and that can't be kept from the first consumer.
+  // If the consumers all ask for one size, there's a seat for another. With under nine connections
+  // the producers may leave only one seat, and that can't be kept from the first consumer.
   claim if @plain.size == 0 and (@short.size == 0) != (@long.size == 0) {
     fits(@max_connections, @producers.size, @short.size + @long.size + 1)
       or (@max_connections < 9 and @short.size + @long.size == 1)
@@ -64,9 +64,9 @@ pub fn Seats.take_seat(edit self, holder: tasks.UnitId, role: Role) -> Seat? {
   if @assign(holder, role) { Seat { holder, role } } else { none }
 }
 
-// Counts the client under this role, in place of any other, unless that would take it past a limit.
+// Counts the client under this role, instead of any other, unless that would take it past a limit.
 pub fn Seats.assign(edit self, holder: tasks.UnitId, role: Role) -> Bool {
-  claim result == has_place(@max_connections, (old self).others(holder), role)
+  claim result == may_seat(@max_connections, (old self).others(holder), role)
 
   // However many there are of the other kind, the first of this kind gets in. With under five
   // connections the shares wouldn't allow that, but no server that can answer has so few.
@@ -89,7 +89,7 @@ pub fn Seats.assign(edit self, holder: tasks.UnitId, role: Role) -> Bool {
       == if result and client == holder { kind == role } else { (old self).holds(client, kind) }
   }
 
-  if not has_place(@max_connections, @others(holder), role) { return false }
+  if not may_seat(@max_connections, @others(holder), role) { return false }
 
   @free_seat(holder)
   _ = match role {
@@ -132,25 +132,25 @@ fn size_without(clients: Set<tasks.UnitId>, client: tasks.UnitId) -> Size {
 }
 
 // Whether a client may have this role beside the others.
-fn has_place(max_connections: Size, others: Counts, role: Role) -> Bool {
+fn may_seat(max_connections: Size, others: Counts, role: Role) -> Bool {
   proved require 4 * max(others.producers, others.consumers()) <= 3 * max_connections
 
-  // It's refused exactly if it's past a share, or would take a last place that's kept from it.
+  // It's refused exactly if it's past a share, or would take a last seat that's kept from it.
   spec all_producers = others.producers + if role is :producer { 1 } else { 0 }
   spec all_consumers = others.consumers() + if role is :producer { 0 } else { 1 }
-  spec takes_last_place = fits(max_connections, others.producers, others.consumers() + 1)
+  spec takes_last_seat = fits(max_connections, others.producers, others.consumers() + 1)
     and not fits(max_connections, all_producers, all_consumers + 1)
   spec is_kept = (others.short > others.long and role is :producer | :consumer(:short))
     or (others.long > others.short and role is :producer | :consumer(:long))
   claim result
-    == (fits(max_connections, all_producers, all_consumers) and not (takes_last_place and is_kept))
+    == (fits(max_connections, all_producers, all_consumers) and not (takes_last_seat and is_kept))
 
   (producers, consumers) = (others.producers, others.consumers())
   share = max_connections * 3 / 4
   free = max_connections - 1 - producers - consumers
   if free <= 0 { return false }
 
-  // While more ask for one size, a consumer's last place is kept for one that can take the other.
+  // While more ask for one size, a consumer's last seat is kept for one that can take the other.
   for_consumers = min(free, share - consumers)
   match role {
     :producer =>

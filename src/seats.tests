@@ -36,8 +36,8 @@ fn Clients.after(self, client: Int, request: Request) -> Clients? {
   if pop is some(asked) { next.consumers[client] = asked } else { next.producers.push(client) }
   if not next.is_within_shares() { return none }
 
-  is_last_place = others.has_consumers_place() and not next.has_consumers_place()
-  if is_last_place and others.most_asked() is some(crowd) and (pop is none or pop == crowd) {
+  is_last_seat = others.has_consumers_seat() and not next.has_consumers_seat()
+  if is_last_seat and others.most_asked() is some(crowd) and (pop is none or pop == crowd) {
     return none
   }
 
@@ -49,7 +49,7 @@ fn Clients.is_within_shares(self, more_consumers: Int = 0) -> Bool {
   4 * max(producers, consumers) <= 3 * @max_connections and producers + consumers < @max_connections
 }
 
-fn Clients.has_consumers_place(self) -> Bool { @is_within_shares(more_consumers: 1) }
+fn Clients.has_consumers_seat(self) -> Bool { @is_within_shares(more_consumers: 1) }
 
 // The size that more consumers ask for than for the other.
 fn Clients.most_asked(self) -> PopRequest? {
@@ -117,7 +117,7 @@ fn World.ask(edit self, client: Int, request: Request) {
 }
 
 // If the consumers all ask for one size, a new one that can take the other has to get in. With
-// under nine connections, the producers may leave a place for only one consumer.
+// under nine connections, the producers may leave a seat for only one consumer.
 fn World.expect_a_way_in(self) {
   consumers = @clients.consumers
   if @clients.max_connections < 9 and consumers.size == 1 { return }
@@ -181,7 +181,7 @@ test "clients that come at the same time get no more seats than there are" {
   })
 }
 
-test "workers for one size that come at the same time leave a place for the other size" {
+test "workers for one size that come at the same time leave a seat for the other size" {
   (crowd, other) = each(("pop long\n", "pop short\n"), ("pop short\n", "pop long\n"))
   with_server_for_relay(12, () => {
     expect rush("worker", 12, crowd).join("") == "bye busy\n".repeat(4)

@@ -12,7 +12,7 @@ import ./harness {
 
 type Role = newcomer | producer | consumer
 
-// Where the server is crowded, every consumer's place is taken, mostly by workers for long records.
+// Where the server is crowded, every consumer's seat is taken, mostly by workers for long records.
 table Offense   | is_crowded: Bool | goodbye: Str {
   pop_long      | true             | "bye busy"
   far_ahead     | false            | "bye busy"
@@ -66,7 +66,7 @@ fn take_role(edit client: Client, port: net.Port, role: Role, is_far_behind: Boo
   }
 }
 
-// Each one's status is only sent once its pop has been given a place, or refused one.
+// Each one's status is only sent once its pop has been given a seat, or refused one.
 fn crowd(port: net.Port) -> List<Client> {
   var workers = List<Client>()
   for pop in List.filled(25, "pop long") + ["pop"] {

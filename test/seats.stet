@@ -129,7 +129,7 @@ fn served_consumers_leave_room_for_a_producer() {
   check(producer.ask("submit {record(1)}") == "ok", "a producer still gets in")
 
   consumers[0].leave()
-  check(producer.ask("pop") == "completion {record(served)}", "another takes its place")
+  check(producer.ask("pop") == "completion {record(served)}", "another takes its seat")
 
   // This one dies while the server is waiting to deliver its completions.
   consumers[1].send("pop\n".repeat(3000) + "nonsense\n")
@@ -137,7 +137,7 @@ fn served_consumers_leave_room_for_a_producer() {
   Net.close(consumers[1].socket)
   _ = tasks.sleep(2s)
   var newcomer = Client()
-  check(newcomer.ask("pop").starts_with("completion "), "a dead consumer gives up its place")
+  check(newcomer.ask("pop").starts_with("completion "), "a dead consumer gives up its seat")
 }
 
 fn consumers_leave_room_when_memory_is_short() {
@@ -149,7 +149,7 @@ fn consumers_leave_room_when_memory_is_short() {
 
 // ## Clients that both submit and pop
 
-fn producer_that_pops_frees_its_place() {
+fn producer_that_pops_frees_its_seat() {
   var consumers = List<Client>(), producers = List<Client>()
   for id in 0..77 {
     arrive(edit consumers, "submit {short(id)}", "ok")
@@ -173,7 +173,7 @@ fn producer_that_pops_frees_its_place() {
   check(status.starts_with("used=0 ") and status.contains(" waiting=52 "), "25 were served")
 }
 
-fn consumer_that_submits_takes_no_producers_place() {
+fn consumer_that_submits_takes_no_producers_seat() {
   var consumer = Client(), producers = List<Client>()
   check(consumer.ask("submit {short(0)}") == "ok", "a submit")
   check(consumer.ask("pop") == "completion {short(0)}", "a pop")
@@ -217,7 +217,7 @@ fn worker_for_the_other_size_gets_in(
   check(ask_once("status").starts_with("used="), "an operator gets in beside them all")
 }
 
-fn worker_that_joins_the_crowd_frees_the_last_place_at_once() {
+fn worker_that_joins_the_crowd_frees_the_last_seat_at_once() {
   for id in 1..=2 {
     check(ask_once("submit {short(id)}") == "ok", "there's room")
   }
@@ -225,14 +225,14 @@ fn worker_that_joins_the_crowd_frees_the_last_place_at_once() {
   crowd = waiting_crowd("pop long", "waiting")
 
   var worker = Client(), next = Client()
-  check(worker.ask("pop") == "completion {short(1)}", "a plain pop gets the last place")
-  check(worker.ask("pop long") == "bye busy", "it can't keep that place for the crowd's size")
+  check(worker.ask("pop") == "completion {short(1)}", "a plain pop gets the last seat")
+  check(worker.ask("pop long") == "bye busy", "it can't keep that seat for the crowd's size")
   check(next.ask("pop short") == "completion {short(2)}", "the next worker gets in")
   expect_waiting(crowd.size)
 }
 
-// `shorts` and `longs` add up to 76, which leaves one place for a consumer.
-fn last_place_is_only_kept_while_the_sizes_are_uneven(shorts: Size, longs: Size) {
+// `shorts` and `longs` add up to 76, which leaves one seat for a consumer.
+fn last_seat_is_only_kept_while_the_sizes_are_uneven(shorts: Size, longs: Size) {
   _workers = waiting_consumers(List.filled(shorts, "pop short") + List.filled(longs, "pop long"))
   if longs > shorts {
     check(ask_once("pop long") == "bye busy", "the commoner size is refused")
@@ -241,7 +241,7 @@ fn last_place_is_only_kept_while_the_sizes_are_uneven(shorts: Size, longs: Size)
   var last = Client()
   last.send(if longs > shorts { "pop short\n" } else { "pop long\n" })
   expect_waiting(77)
-  check(ask_once("pop") == "bye busy", "no place is left")
+  check(ask_once("pop") == "bye busy", "no seat is left")
 }
 
 fn main() {
@@ -256,8 +256,8 @@ fn main() {
   with_server(1 << 20, limits: [few_files], _ => served_consumers_leave_room_for_a_producer())
   with_server(32 << 20, memory: 48 << 20, _ => consumers_leave_room_when_memory_is_short())
 
-  with_small_server(() => producer_that_pops_frees_its_place())
-  with_small_server(() => consumer_that_submits_takes_no_producers_place())
+  with_small_server(() => producer_that_pops_frees_its_seat())
+  with_small_server(() => consumer_that_submits_takes_no_producers_seat())
 
   short_first: List<Text> = [short(1), long(2), short(3)]
   long_first: List<Text> = [long(1), short(2), short(3)]
@@ -273,8 +273,8 @@ fn main() {
     })
   }
 
-  with_small_server(64, () => worker_that_joins_the_crowd_frees_the_last_place_at_once())
+  with_small_server(64, () => worker_that_joins_the_crowd_frees_the_last_seat_at_once())
   for (shorts, longs) in [(38, 38), (37, 39)] {
-    with_small_server(() => last_place_is_only_kept_while_the_sizes_are_uneven(shorts, longs))
+    with_small_server(() => last_seat_is_only_kept_while_the_sizes_are_uneven(shorts, longs))
   }
 }
