@@ -19,18 +19,17 @@ import ./seats { Seating, Seats }
 import ./talk
 
 // These two functions, whose claims cover the replies, are the only way in and out of the ring.
-claim never uses Relay.submit except [talk.submit]
+claim never uses Relay.submit except [talk.offer]
 claim never uses Relay.pop except [talk.pop]
 claim never uses Ring.push except [relay.State.submit, ProducerQueue.admit]
 claim never uses Ring.pop except [relay.State.pop]
 
 // They're only called to answer a request.
-claim never uses talk.submit except [talk.answer_request]
+claim never uses talk.offer except [talk.answer_request]
 claim never uses talk.pop except [talk.answer_request]
 
-// A record only gets into the queue for room, and from there into the ring, by way of
-// `talk.submit`.
-claim never uses producer_wait.wait_for_room except [talk.submit]
+// A record only gets into the queue for room, and from there into the ring, by way of `talk.offer`.
+claim never uses producer_wait.wait_for_room except [talk.offer]
 claim never uses Relay.join except [producer_wait.wait_for_room]
 claim never uses Relay.leave except [producer_wait.wait_for_room]
 claim never uses ProducerQueue.admit except [relay.State.join, relay.State.leave, relay.State.pop]

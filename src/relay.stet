@@ -13,14 +13,17 @@ import ./ring { Capacity, Ring }
 const short_key = "short"
 const long_key = "long"
 
-// The queues only give one count, of their places. So that it's twice the number of consumers, one
-// that wants a single size also waits in a queue that's never served.
+// The queues only give one count, of all their entries, and a plain pop has two. So that the count
+// is always twice the number of consumers, one that wants a single size also waits under one of
+// these keys, which are never served.
+const unserved_keys: [[u8]; 2] = ["unserved 1", "unserved 2"]
+
 pub const keys_per_consumer = 2
 
 pub table keys_for(form: Form) -> [[u8]; keys_per_consumer] {
   :plain => [short_key, long_key]
-  :short => [short_key, "only short"]
-  :long  => [long_key, "only long"]
+  :short => [short_key, unserved_keys[0]]
+  :long  => [long_key, unserved_keys[1]]
 }
 
 pub shared port Relay = State {

@@ -6,8 +6,8 @@ must not panic
 import tasks
 import ./completion { Form }
 
-// A client is a producer from its first submit until its first pop, and then a consumer, which has
-// the form of its latest pop.
+// A client is a producer from its first submit or put until its first pop, and then a consumer,
+// which has the form of its latest pop.
 pub type Role = producer | consumer(Form)
 
 pub shared port Seating = Seats { take_seat, assign, free_seat }

@@ -39,8 +39,8 @@ fn is_consumer(seat: Seat?) -> Bool { seat?.role is some(:consumer(_)) }
 // Reads one line and replies to it.
 fn answer_request(edit connection: listener.Connection, edit unread: Backlog, edit seat: Seat?) {
   // The ring changes only as the line asked, and only once.
-  claim next_line.calls.size <= 1 and submit.calls.size <= 1 and pop.calls.size <= 1
-  claim before submit(_, _, completion, patience) {
+  claim next_line.calls.size <= 1 and offer.calls.size <= 1 and pop.calls.size <= 1
+  claim before offer(_, _, completion, patience) {
     last next_line returned line
       and (protocol.parse_request(line) == :put(completion, patience)
         or (protocol.parse_request(line) == :submit(completion) and patience == 0s))
@@ -65,7 +65,7 @@ fn answer_request(edit connection: listener.Connection, edit unread: Backlog, ed
   claim listener.Connection.send.calls.size <= 1
   claim if succeeds {
     last next_line returned line and match protocol.parse_request(line) {
-      some(:submit(_) | :put(_, _)) => submit returned _
+      some(:submit(_) | :put(_, _)) => offer returned _
       some(:pop(_)) => pop returned _
       some(:status) => any Relay.status() returned status { has_sent(protocol.status_line(status)) }
       none => false
@@ -84,8 +84,8 @@ fn answer_request(edit connection: listener.Connection, edit unread: Backlog, ed
   request = protocol.parse_request(line) else fail Refusal.bad_request
 
   match request {
-    :submit(completion) => submit(edit connection, edit seat, completion, patience: 0s)
-    :put(completion, patience) => submit(edit connection, edit seat, completion, patience)
+    :submit(completion) => offer(edit connection, edit seat, completion, patience: 0s)
+    :put(completion, patience) => offer(edit connection, edit seat, completion, patience)
     :pop(form) => {
       if seat?.role != :consumer(form) { become_consumer(edit connection, edit seat, form) }
       pop(edit connection, edit unread, form)
@@ -123,7 +123,7 @@ fn become_consumer(edit connection: listener.Connection, edit seat: Seat?, form:
 }
 
 // Carries out a submit or a put. `patience` is the longest that it may wait for room.
-fn submit(
+fn offer(
   edit connection: listener.Connection,
   edit seat: Seat?,
   completion: Completion,
